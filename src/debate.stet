@@ -1,0 +1,208 @@
+// The rules of the dispute, which bind both troops alike.
+import ./history { Event, Report, Troop }
+import ./standing { Status }
+
+// How many claims a troop has the breath to keep up at once.
+pub const breaths = 4
+
+// Each morning's claims are lettered in the order that they're made, from 0 for A.
+pub type Letter = Size
+
+// `has_fallen` says whether the claim has been knocked down at any time this morning.
+pub data Claim { letter: Letter, report: Report, has_fallen: Bool = false }
+
+pub data Concession { troop: Troop, event: Event, morning: Int }
+
+pub type Verdict = won(Troop) | sharing
+
+pub type Refusal =
+  | morning_over
+  | conceded(Concession)
+  | already_said(Letter)
+  | not_a_title
+  | no_such_claim(Letter)
+  | own_claim(Letter)
+  | other_troops_claim(Letter)
+  | too_weak(Letter)
+  | beside_the_point(Letter)
+  | out_of_breath
+
+pub type Debate {
+  pub readonly earlier: List<Verdict> = [],  // One for each morning before this one.
+  pub readonly concessions: List<Concession> = [],
+  pub readonly claims: List<Claim> = [],  // This morning's, without those that were conceded.
+  pub readonly ruling: Verdict? = none,   // None while this morning's dispute goes on.
+}
+  // Neither troop relies on something that it has conceded.
+  claim every made in @claims {
+    every concession in @concessions {
+      concession.troop != made.report.troop or concession.event != made.report.event
+    }
+  }
+  // No concession is ever forgotten.
+  claim every method {
+    every concession in old @concessions { @concessions.has(concession) }
+  }
+
+pub fn Debate.new() -> Debate { Debate {} }
+
+pub fn Debate.morning(self) -> Int { @earlier.size + 1 }
+
+pub fn Debate.reports(self) -> List<Report> { @claims.map(made => made.report) }
+
+pub fn Debate.breath_of(self, troop: Troop) -> Int {
+  breaths - @claims.count(made => made.report.troop == troop)
+}
+
+pub fn Debate.position_of(self, letter: Letter) -> Int? {
+  @claims.find_where(made => made.letter == letter)
+}
+
+pub fn Debate.concession_of(self, report: Report) -> Concession? {
+  @concessions.first_where(
+    each_one => each_one.troop == report.troop and each_one.event == report.event
+  )
+}
+
+// Returns each claim's status, in the order of `claims`.
+pub fn Debate.statuses(self) -> List<Status> { judge(@reports()) }
+
+pub fn judge(reports: [Report]) -> List<Status> {
+  claim result.size == reports.size
+  claim every target in 0..reports.size {
+    (result[target] == :stands) == every from in 0..reports.size {
+      if reports[from].attacks(reports[target]) { result[from] == :knocked_down }
+    }
+  }
+
+  claim every target in 0..reports.size {
+    (result[target] == :knocked_down) == any from in 0..reports.size {
+      reports[from].attacks(reports[target]) and result[from] == :stands
+    }
+  }
+
+  history.attacks_among(reports).judge()
+}
+
+spec fn has_standing_title(troop: Troop, reports: [Report], statuses: [Status]) -> Bool {
+  any at in 0..reports.size {
+    reports[at].troop == troop and reports[at].is_title() and statuses.get(at) == :stands
+  }
+}
+
+// Returns who may eat if these reports are all that's said.
+pub fn verdict_on(reports: [Report]) -> Verdict {
+  claim every troop: Troop {
+    (result == :won(troop))
+      == (has_standing_title(troop, reports, judge(reports))
+        and not has_standing_title(troop.other(), reports, judge(reports)))
+  }
+
+  statuses = judge(reports)
+  capuchins = holds_title(:capuchins, reports, statuses)
+  howlers = holds_title(:howlers, reports, statuses)
+  if capuchins == howlers {
+    :sharing
+  } else if capuchins {
+    :won(:capuchins)
+  } else {
+    :won(:howlers)
+  }
+}
+
+fn holds_title(troop: Troop, reports: [Report], statuses: [Status]) -> Bool {
+  require statuses.size == reports.size
+  claim result == has_standing_title(troop, reports, statuses)
+
+  for at, report in reports {
+    if report.troop == troop and report.is_title() and statuses[at] == :stands { return true }
+  }
+
+  false
+}
+
+// Returns who would eat if the dispute ended now.
+pub fn Debate.verdict(self) -> Verdict { verdict_on(@reports()) }
+
+// Returns why the report can't be told now, as an attack on the target or, with none, as a title.
+pub fn Debate.refusal(self, report: Report, target: Letter?) -> Refusal? {
+  if @ruling is not none { return :morning_over }
+  if @concession_of(report) is some(concession) { return :conceded(concession) }
+  if @claims.first_where(made => made.report == report) is some(made) {
+    return :already_said(made.letter)
+  }
+
+  if @misfit(report, target) is some(refusal) { return refusal }
+  if @breath_of(report.troop) <= 0 { return :out_of_breath }
+  none
+}
+
+fn Debate.misfit(self, report: Report, target: Letter?) -> Refusal? {
+  letter = target else return if report.is_title() { none } else { :not_a_title }
+  opposed = @claims[@position_of(letter) else return :no_such_claim(letter)].report
+  if opposed.troop == report.troop { return :own_claim(letter) }
+  if report.attacks(opposed) { return none }
+  if report.event.contradicts(opposed.event) {
+    :too_weak(letter)
+  } else {
+    :beside_the_point(letter)
+  }
+}
+
+// Adds a claim to the end of `claims`.
+pub fn Debate.make_claim(edit self, report: Report, target: Letter?) {
+  claim fails == ((old self).refusal(report, target) is not none)
+  claim if fails { self == old self }
+
+  if @refusal(report, target) is some(refusal) { fail refusal }
+  morning = @morning()
+  letter = @claims.size + @concessions.count(concession => concession.morning == morning)
+  @claims = marking_fallen(@claims + [Claim { letter, report }])
+}
+
+// Withdraws one of the troop's claims for good, which gives the troop its breath back.
+pub fn Debate.concede(edit self, troop: Troop, letter: Letter) -> Claim {
+  claim if fails { self == old self }
+  claim if succeeds {
+    result.letter == letter
+      and (old @claims).has(result)
+      and @concessions.has(Concession { troop, event: result.report.event, morning: @morning() })
+  }
+
+  if @ruling is not none { fail Refusal.morning_over }
+  conceded = copy @claims[@position_of(letter) else fail Refusal.no_such_claim(letter)]
+  if conceded.report.troop != troop { fail Refusal.other_troops_claim(letter) }
+
+  event = conceded.report.event
+  @claims =
+    marking_fallen(@claims.filter(made => made.report.troop != troop or made.report.event != event))
+  @concessions.push(Concession { troop, event, morning: @morning() })
+  conceded
+}
+
+fn marking_fallen(take claims: List<Claim>) -> List<Claim> {
+  claim result.size == (old claims).size
+  claim every at in 0..result.size { result[at].report == (old claims)[at].report }
+
+  statuses = judge(claims.map(made => made.report))
+  for at in 0..claims.size {
+    if statuses[at] == :knocked_down { claims[at].has_fallen = true }
+  }
+
+  claims
+}
+
+// Ends this morning's dispute on what stands.
+pub fn Debate.close(edit self) {
+  claim @ruling == ((old @ruling) else (old self).verdict())
+
+  if @ruling is none { @ruling = @verdict() }
+}
+
+// Begins the next morning, once this one has been ruled on.
+pub fn Debate.next_morning(edit self) {
+  require @ruling is not none
+
+  @earlier.push(@ruling.take() else panic("the morning has been ruled on"))
+  @claims.clear()
+}

@@ -1,0 +1,91 @@
+import ./samples { ours, theirs }
+
+const their_favor = theirs(:favor(:howlers), :toucan)
+const our_repayment = ours(:repaid(:howlers), :coati)
+const our_visit = ours(:visit(:capuchins), :macaw)
+
+fn opened() -> Debate {
+  var debate = Debate.new()
+  debate.make_claim(their_favor, none)
+  debate
+}
+
+test "the tree follows the standing titles" {
+  var debate = opened()
+  expect debate.verdict() == :won(:howlers)
+  debate.make_claim(our_visit, none)
+  expect debate.verdict() == :sharing
+  debate.make_claim(our_repayment, 0)
+  expect debate.verdict() == :won(:capuchins)
+  debate.make_claim(theirs(:bare, :iguana), 1)
+  expect debate.verdict() == :sharing
+  debate.make_claim(theirs(:cheated(:howlers), :iguana), 2)
+  expect debate.verdict() == :won(:howlers)
+  expect debate.claims.map(made => made.has_fallen) == [true, true, true, false, false]
+}
+
+test "an undecided title wins nothing" {
+  var debate = opened()
+  debate.make_claim(ours(:away(:howlers), :coati), 0)
+  expect debate.statuses() == [:undecided, :undecided]
+  expect debate.verdict() == :sharing
+  expect debate.claims.all(made => not made.has_fallen)
+}
+
+test "calling a witness a liar knocks down your own claims too, until you concede it" {
+  var debate = opened()
+  debate.make_claim(ours(:visit(:capuchins), :toucan), none)
+  debate.make_claim(ours(:lied(:toucan), :coati), 0)
+  expect debate.statuses() == [:knocked_down, :knocked_down, :stands]
+  _ = debate.concede(:capuchins, 2)
+  expect debate.statuses() == [:stands, :stands]
+}
+
+test "a claim has to fit its purpose" {
+  var debate = opened()
+  debate.make_claim(our_visit, none)
+  expect debate.refusal(our_visit, none) == :already_said(1)
+  expect debate.refusal(our_repayment, none) == :not_a_title
+  expect debate.refusal(our_repayment, 2) == :no_such_claim(2)
+  expect debate.refusal(ours(:bare, :coati), 1) == :own_claim(1)
+  expect debate.refusal(ours(:bare, :coati), 0) == :beside_the_point(0)
+  expect debate.refusal(ours(:away(:howlers), :coati, :heard), 0) == :too_weak(0)
+  expect debate.concede(:capuchins, 0) fails :other_troops_claim(0)
+  expect debate.concede(:capuchins, 2) fails :no_such_claim(2)
+}
+
+test "conceding gives a breath back, and its letter isn't used again" {
+  var debate = opened()
+  for day in 0..breaths {
+    debate.make_claim(ours(:favor(:capuchins), :coati, day: -day), none)
+  }
+
+  expect debate.make_claim(our_visit, none) fails :out_of_breath
+  _ = debate.concede(:capuchins, 1)
+  debate.make_claim(our_visit, none)
+  expect debate.claims.map(made => made.letter) == [0, 2, 3, 4, 5]
+}
+
+test "what's conceded can't be used on any later morning, even with another witness" {
+  troop = each(Troop.all)
+  title = Report { ..ours(:visit(troop), :toucan), troop }
+  var debate = Debate.new()
+  debate.make_claim(title, none)
+  _ = debate.concede(troop, 0)
+  concession = Concession { troop, event: title.event, morning: 1 }
+  for _ in 0..3 {
+    expect debate.refusal(title, none) == :conceded(concession)
+    expect debate.refusal(Report { ..title, witness: :macaw }, none) == :conceded(concession)
+    debate.close()
+    debate.next_morning()
+  }
+}
+
+test "nothing is claimed or conceded after the ruling" {
+  var debate = opened()
+  debate.close()
+  expect debate.make_claim(our_visit, none) fails :morning_over
+  expect debate.concede(:howlers, 0) fails :morning_over
+  debate.next_morning()
+  expect debate == Debate { earlier: [:won(:howlers)] }
+}
