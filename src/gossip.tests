@@ -1,0 +1,59 @@
+import ./samples { ours, theirs }
+
+test "a seed always gives the same history, and another seed a different one" {
+  expect overnight([], UsedUp {}, 1, 7) == overnight([], UsedUp {}, 1, 7)
+  expect overnight([], UsedUp {}, 1, 7) != overnight([], UsedUp {}, 1, 8)
+}
+
+test "each report is a title, or answers one of the other troop's" (seed: Int) {
+  var known = List<Report>()
+  for today in 1..=8 {
+    known = overnight(known, UsedUp {}, today, seed)
+    for report in known {
+      expect today - 6 <= report.event.day < today
+      expect known.count(other => other.event == report.event) == 1
+      expect not report.attacks(report)
+      expect report.is_title()
+        or known.any(other => other.troop != report.troop and report.attacks(other))
+    }
+  }
+}
+
+test "a troop that concedes or spends everything still has new titles each dawn" (
+  seed: Int,
+  spends: Bool,
+) {
+  var known = List<Report>(), used_up = UsedUp {}
+  for today in 1..=10 {
+    known = overnight(known, used_up, today, seed)
+    expect not known.any(report => used_up.spent.has(report.event))
+    usable = known.filter(report => not used_up.conceded.has(report.event))
+    for troop in Troop.all {
+      expect usable.count(report => report.troop == troop and report.is_title()) >= 2
+    }
+
+    events = usable.map(report => report.event)
+    if spends { used_up.spent.append(events) } else { used_up.conceded.append(events) }
+  }
+}
+
+test "answers fade with the title that they were about" {
+  title = theirs(:favor(:howlers), :toucan)
+  reports = [title, ours(:repaid(:howlers), :coati), theirs(:cheated(:howlers), :macaw)]
+  expect still_relevant(reports, []) == reports
+  expect still_relevant(reports, [title.event]) == [title]
+  expect still_relevant(reports[1..], []).is_empty()
+}
+
+test "histories have attacks from every angle, and circles" {
+  var angles = Set<history.Angle>(), has_circle = false
+  for seed in 0..5 {
+    known = overnight([], UsedUp {}, 1, seed)
+    for report in known {
+      angles.extend(known.filter_map(target => report.angle_on(target)))
+      if known.any(other => report.attacks(other) and other.attacks(report)) { has_circle = true }
+    }
+  }
+
+  expect angles.size == 3 and has_circle
+}
