@@ -50,6 +50,9 @@ pub fn Debate.morning(self) -> Int { @earlier.size + 1 }
 
 pub fn Debate.reports(self) -> List<Report> { @claims.map(made => made.report) }
 
+// Returns what would have been said if this report were told next.
+pub fn Debate.reports_with(self, report: Report) -> List<Report> { @reports() + [report] }
+
 pub fn Debate.breath_of(self, troop: Troop) -> Int {
   breaths - @claims.count(made => made.report.troop == troop)
 }
