@@ -11,6 +11,9 @@ pub type Letter = Size
 // `has_fallen` says whether the claim has been knocked down at any time this morning.
 pub data Claim { letter: Letter, report: Report, has_fallen: Bool = false }
 
+// A claim is rescued if it stands now, and was knocked down earlier in the morning.
+pub type Fate = stands | rescued | knocked_down | undecided
+
 pub data Concession { troop: Troop, event: Event, morning: Int }
 
 pub type Verdict = won(Troop) | sharing
@@ -69,6 +72,19 @@ pub fn Debate.concession_of(self, report: Report) -> Concession? {
 
 // Returns each claim's status, in the order of `claims`.
 pub fn Debate.statuses(self) -> List<Status> { judge(@reports()) }
+
+// Returns each claim's fate, in the order of `claims`.
+pub fn Debate.fates(self) -> List<Fate> {
+  statuses = @statuses()
+  List.filled_by(@claims.size, at => fate_of(statuses[at], @claims[at].has_fallen))
+}
+
+table fate_of(status: Status, has_fallen: Bool) -> Fate {
+  :stands       | false => :stands
+  :stands       | true  => :rescued
+  :knocked_down | _     => :knocked_down
+  :undecided    | _     => :undecided
+}
 
 pub fn judge(reports: [Report]) -> List<Status> {
   claim result.size == reports.size

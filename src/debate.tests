@@ -21,7 +21,7 @@ test "the tree follows the standing titles" {
   expect debate.verdict() == :sharing
   debate.make_claim(theirs(:cheated(:howlers), :iguana), 2)
   expect debate.verdict() == :won(:howlers)
-  expect debate.claims.map(made => made.has_fallen) == [true, true, true, false, false]
+  expect debate.fates() == [:rescued, :knocked_down, :knocked_down, :stands, :stands]
 }
 
 test "an undecided title wins nothing" {

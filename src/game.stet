@@ -1,0 +1,155 @@
+// Runs the mornings: whose turn it is, when the sloth rules, and what carries over to the next
+// dawn.
+import ./debate { Claim, Debate, Fate, Letter, Verdict }
+import ./gossip
+import ./history { Report, Troop }
+import ./rival
+
+// How a claim ended on an earlier morning. A title that stood has been paid in figs, and is spent.
+pub data Memory { report: Report, morning: Int, fate: Fate, is_spent: Bool }
+
+pub type Game {
+  pub readonly seed: Int,
+  pub readonly court: Debate,
+  known: List<Report> = [],     // Both troops' reports, which stay the same all morning.
+  memories: List<Memory> = [],  // Oldest first.
+}
+
+// The player's reports are numbered from 1.
+pub type Action = tell(number: Int, target: Letter?) | concede(Letter) | rest | next_morning
+
+// What an action led to, for the narrator. `changes` are what became of the claims as a result.
+pub type Happening =
+  | dawn
+  | claimed(made: Claim, target: Claim?, changes: List<Change>)
+  | conceded(made: Claim, changes: List<Change>)
+  | howler_silent
+  | ruled(Verdict)
+
+// `was` is none for a claim that has just been made.
+pub data Change { made: Claim, was: Fate?, now: Fate }
+
+// Why an action was refused, if it wasn't for a rule of the debate.
+pub type Mistake = no_such_report(Int) | morning_not_over
+
+pub fn start(seed: Int) -> (Game, List<Happening>) {
+  var game = Game { seed, court: Debate.new() }
+  happenings = game.dawn()
+  (game, happenings)
+}
+
+pub fn Game.reports_of(self, troop: Troop) -> List<Report> {
+  @known.filter(report => report.troop == troop)
+}
+
+// Returns how this report fared the last time that it was told, before this morning.
+pub fn Game.memory_of(self, report: Report) -> Memory? {
+  @memories.last_where(memory => memory.report == report)
+}
+
+// Takes the player's action, and the howler's reply to it.
+pub fn Game.play(edit self, action: Action) -> List<Happening> {
+  claim if fails { self == old self }
+
+  match action {
+    :tell(number, target) => {
+      reports = @reports_of(:capuchins)
+      if not (1 <= number <= reports.size) { fail Mistake.no_such_report(number) }
+      said = tell(edit @court, reports[number - 1], target)
+      [said] + (@howlers_turn() else [:howler_silent])
+    }
+    // A concession doesn't use up the player's turn.
+    :concede(letter) => [concede(edit @court, :capuchins, letter)]
+    :rest => {
+      if @court.ruling is not none { fail debate.Refusal.morning_over }
+      @howlers_turn() else @close()
+    }
+    :next_morning => {
+      if @court.ruling is none { fail Mistake.morning_not_over }
+      @remember()
+      @court.next_morning()
+      @dawn()
+    }
+  }
+}
+
+fn tell(edit court: Debate, report: Report, target: Letter?) -> Happening {
+  before = fates_by_letter(court)
+  court.make_claim(report, target)
+  made = court.claims.last() else panic("a claim has just been made")
+  :claimed(made, court.claims.first_where(other => other.letter == target), changes(before, court))
+}
+
+fn concede(edit court: Debate, troop: Troop, letter: Letter) -> Happening {
+  before = fates_by_letter(court)
+  made = court.concede(troop, letter)
+  :conceded(made, changes(before, court))
+}
+
+fn fates_by_letter(court: Debate) -> Map<Letter, Fate> {
+  var fates = Map<Letter, Fate>()
+  for at, fate in court.fates() { fates[court.claims[at].letter] = fate }
+  fates
+}
+
+fn changes(before: Map<Letter, Fate>, court: Debate) -> List<Change> {
+  var found = List<Change>()
+  for at, now in court.fates() {
+    made = court.claims[at]
+    was = before.get(made.letter)
+    if was != now { found.push(Change { made, was, now }) }
+  }
+
+  found
+}
+
+fn Game.howlers_move(self) -> rival.Move? {
+  fallen = @memories.filter(memory => memory.fate == :knocked_down)
+  rival.choose(@court, @reports_of(:howlers), fallen.map(memory => memory.report.event))
+}
+
+// Returns none if he has nothing to say.
+fn Game.howlers_turn(edit self) -> List<Happening>? {
+  move = try @howlers_move()
+  var happenings = List<Happening>()
+  {
+    if move.concession is some(letter) { happenings.push(concede(edit @court, :howlers, letter)) }
+    happenings.push(tell(edit @court, move.report, move.target?.letter))
+  } catch _ {
+    panic("the howler only chooses moves that the rules allow")
+  }
+
+  happenings
+}
+
+fn Game.close(edit self) -> List<Happening> {
+  var happenings = List<Happening>()
+  if rival.parting_concession(@court) is some(letter) {
+    conceded = concede(edit @court, :howlers, letter) catch _ { panic("the claim is his own") }
+    happenings.push(conceded)
+  }
+
+  @court.close()
+  happenings + [:ruled(@court.verdict())]
+}
+
+fn Game.remember(edit self) {
+  morning = @court.morning()
+  @memories.retain(memory => memory.morning > morning - gossip.days_remembered)
+  for at, fate in @court.fates() {
+    report = @court.claims[at].report
+    is_spent = report.is_title() and fate is :stands | :rescued
+    @memories.push(Memory { report, morning, fate, is_spent })
+  }
+}
+
+// The night's news arrives, and the howler opens the dispute.
+fn Game.dawn(edit self) -> List<Happening> {
+  used_up = gossip.UsedUp {
+    conceded: @court.concessions.map(concession => concession.event),
+    spent: @memories.filter(memory => memory.is_spent).map(memory => memory.report.event),
+  }
+
+  @known = gossip.overnight(@known, used_up, @court.morning(), @seed)
+  [Happening.dawn] + (@howlers_turn() else [:howler_silent])
+}

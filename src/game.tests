@@ -1,0 +1,138 @@
+import random
+import ./history { Event }
+
+// Returns each claim that the player could make now.
+fn Game.open_moves(self) -> List<Action> {
+  var moves = List<Action>()
+  for at, report in @reports_of(:capuchins) {
+    if @court.refusal(report, none) is none { moves.push(:tell(at + 1, none)) }
+    for made in @court.claims {
+      if @court.refusal(report, made.letter) is none { moves.push(:tell(at + 1, made.letter)) }
+    }
+  }
+
+  moves
+}
+
+// Mostly returns an action that's allowed, so that a game gets somewhere.
+fn Game.any_action(self, edit rng: random.Rng) -> Action {
+  roll = rng.below(10)
+  if roll == 0 {
+    return :tell(rng.between(-1, 15), Letter.of(rng.between(-1, 8)))
+  }
+
+  if roll <= 2 { return :concede(rng.below(8)) }
+  if @court.ruling is not none { return :next_morning }
+  if roll == 3 { :rest } else { rng.choice(@open_moves()) else :rest }
+}
+
+// Follows a game by what's said aloud, as a listener who knows only the spec would.
+type Listener {
+  said: List<Claim> = [],
+  conceded: List<(Troop, Event)> = [],
+  paid: List<Event> = [],
+  fell: List<Letter> = [],
+}
+
+// Grows the standing claims from nothing, adding each that they defend against every attack.
+fn standing_among(said: [Report]) -> List<Report> {
+  var standing = List<Report>()
+  for _ in said {
+    standing = said.filter(report => said.all(attacker => {
+      not attacker.attacks(report) or standing.any(defender => defender.attacks(attacker))
+    }))
+  }
+
+  standing
+}
+
+fn Listener.reports(self) -> List<Report> { @said.map(made => made.report) }
+
+fn Listener.fates(self) -> List<Fate> {
+  standing = standing_among(@reports())
+  @said.map(made => {
+    if standing.any(report => report.attacks(made.report)) { return Fate.knocked_down }
+    if not standing.has(made.report) { return Fate.undecided }
+    if @fell.has(made.letter) { Fate.rescued } else { Fate.stands }
+  })
+}
+
+fn Listener.hear(edit self, happening: Happening) {
+  match happening {
+    :dawn => {
+      @said.clear()
+      @fell.clear()
+    }
+    :claimed(made, target, _) => {
+      report = made.report
+      expect not @conceded.has((report.troop, report.event)) and not @paid.has(report.event)
+      expect if target is some(opposed) {
+        report.attacks(opposed.report) and opposed.report.troop != report.troop
+      } else {
+        report.is_title()
+      }
+
+      @said.push(made)
+      expect @reports().count(other => other.troop == report.troop) <= 4
+    }
+    :conceded(made, _) => {
+      @conceded.push((made.report.troop, made.report.event))
+      @said.retain(other => other.letter != made.letter)
+    }
+    :howler_silent => {}
+    :ruled(verdict) => {
+      titles = standing_among(@reports()).filter(report => report.is_title())
+      holders = Set.of(titles.map(title => title.troop)).keys()
+      expect verdict == if holders.size == 1 { Verdict.won(holders[0]) } else { :sharing }
+      @paid.append(titles.map(title => title.event))
+    }
+  }
+
+  for at, fate in @fates() {
+    if fate == :knocked_down { @fell.push(@said[at].letter) }
+  }
+}
+
+test "whole games keep the rules, as a listener would judge them" (seed: Int) {
+  var rng = random.new(seed), listener = Listener {}
+  (started, opening) = start(seed)
+  var game = started
+  for happening in opening { listener.hear(happening) }
+  for _ in 0..60 {
+    before = copy game
+    happenings = game.play(game.any_action(edit rng)) catch _ {
+      expect game == before
+      continue
+    }
+
+    for happening in happenings { listener.hear(happening) }
+    expect game.court.fates() == listener.fates()
+  }
+}
+
+test "the howler opens every morning with a title, and a silent player loses it" (seed: Int) {
+  var game = start(seed).0
+  for _ in 0..8 {
+    expect game.court.claims.size == 1 and game.court.claims[0].report.is_title()
+    expect game.play(:next_morning) fails Mistake.morning_not_over
+    expect game.play(:rest) == [:ruled(:won(:howlers))]
+    expect game.play(:rest) fails debate.Refusal.morning_over
+    _ = game.play(:next_morning)
+  }
+}
+
+test "resting always ends the morning, since each reply uses up one of his reports" (seed: Int) {
+  var game = start(seed).0, rng = random.new(seed)
+  while rng.choice(game.open_moves()) is some(move) { _ = game.play(move) }
+  for _ in 0..=game.reports_of(:howlers).size {
+    if game.court.ruling is none { _ = game.play(:rest) }
+  }
+
+  expect game.court.ruling is not none
+}
+
+test "a report's number has to be in the list" {
+  var game = start(1).0
+  number = each(Int.min_value(), 0, game.reports_of(:capuchins).size + 1)
+  expect game.play(:tell(number, none)) fails Mistake.no_such_report(_)
+}
