@@ -1,0 +1,133 @@
+// The old sloth's summing up.
+import ./debate { Debate, Fate, Verdict }
+import ./history
+import ./prose { capitalized, claim_name, letter_name, listed, paragraph }
+import ./standing { Status }
+
+pub table fate_name(fate: Fate) -> Str {
+  :stands       => "standing"
+  :rescued      => "rescued"
+  :knocked_down => "knocked down"
+  :undecided    => "undecided"
+}
+
+pub fn says(words: Str) -> Text { paragraph(words, "Sloth:   ") }
+
+// Sums up in a few sentences.
+pub fn brief(court: Debate) -> Text {
+  statuses = court.statuses()
+  standing = positions_of(:stands, statuses).map(at => claim_name(court.claims[at]))
+  var sentences: List<Text> = [
+    match standing.size {
+      0 => "Nothing stands."
+      1 => "Only {standing[0]} stands."
+      else => "{capitalized(listed(standing))} stand."
+    },
+  ]
+
+  attacks = history.attacks_among(court.reports())
+  for at in positions_of(:undecided, statuses) {
+    circle = attacks.circle_of(at)
+    if circle.first() == at {
+      sentences.push("{letters(court, circle)} merely circle, and are undecided.")
+    }
+  }
+
+  says("{sentences.join(" ")} As things are, {outlook(court.verdict())}.")
+}
+
+table outlook(verdict: Verdict) -> Str {
+  :won(:capuchins) => "the tree is yours"
+  :won(:howlers)   => "the tree is theirs"
+  :sharing         => "you would share"
+}
+
+// Goes through every claim, and says how it fares and why.
+pub fn in_full(court: Debate) -> Text {
+  var text = ""
+  for at, fate in court.fates() {
+    made = court.claims[at]
+    kind = if made.report.is_title() { "title" } else { "attack" }
+    heading =
+      "{capitalized(prose.owner(made.report.troop))} {kind}, {fate_name(fate).upper_ascii()}."
+    text.add(paragraph("{heading} {reason(court, at)}", "  {letter_name(made.letter).pad_end(2)} "))
+    text.add(paragraph(prose.noted(made.report), "       "))
+  }
+
+  text
+}
+
+fn reason(court: Debate, target: Int) -> Text {
+  statuses = court.statuses()
+  match statuses[target] {
+    :knocked_down => "{attacks_on(court, target, :stands)}."
+    :undecided => {
+      others = history.attacks_among(court.reports()).circle_of(target).filter(at => at != target)
+      if others.is_empty() {
+        "{attacks_on(court, target, :undecided)}, and that hangs on a circle."
+      } else {
+        "It goes round in a circle with {letters(court, others)}."
+      }
+    }
+    :stands => {
+      answered = attackers(court, target, :knocked_down).map(from => {
+        "{letters(court, [from])} is beaten by {letters(court, attackers(court, from, :stands))}"
+      })
+
+      if answered.is_empty() { "Nothing attacks it." } else { "{listed(answered)}." }
+    }
+  }
+}
+
+// Says where the attackers with this status hit the target, as in "B attacks its witness".
+fn attacks_on(court: Debate, target: Int, status: Status) -> Text {
+  listed(attackers(court, target, status).map(from => {
+    angle =
+      court.claims[from].report.angle_on(court.claims[target].report) else panic("it's an attacker")
+    "{letters(court, [from])} attacks its {angle.name}"
+  }))
+}
+
+fn attackers(court: Debate, target: Int, status: Status) -> List<Int> {
+  positions_of(status, court.statuses()).filter(from => {
+    court.claims[from].report.attacks(court.claims[target].report)
+  })
+}
+
+fn positions_of(wanted: Status, statuses: [Status]) -> List<Int> {
+  var positions = List<Int>()
+  for at, status in statuses {
+    if status == wanted { positions.push(at) }
+  }
+
+  positions
+}
+
+fn letters(court: Debate, positions: [Int]) -> Text {
+  listed(positions.map(at => letter_name(court.claims[at].letter)))
+}
+
+// Gives the ruling, and the reason for it.
+pub fn ruling(court: Debate) -> Text {
+  titles = positions_of(:stands, court.statuses()).filter(at => court.claims[at].report.is_title())
+  says(match court.verdict() {
+    :won(:capuchins) =>
+      "You have a title that stands... and they have none. The capuchins eat today."
+    :won(:howlers) => "They have a title that stands... and you have none. The howlers eat today."
+    :sharing if titles.is_empty() =>
+      "All that noise... and no title stands. Nobody may keep anybody out. You share."
+    :sharing =>
+      "Each troop has a title that stands... so neither may keep the other out. You share."
+  })
+}
+
+// Counts the mornings that have been ruled on.
+pub fn tally(court: Debate) -> Text {
+  yours = mornings_of(court, :won(:capuchins))
+  theirs = mornings_of(court, :won(:howlers))
+  "Mornings so far: {yours} yours, {theirs} theirs, {mornings_of(court, :sharing)} shared.\n"
+}
+
+fn mornings_of(court: Debate, verdict: Verdict) -> Int {
+  court.earlier.count(earlier => earlier == verdict) + if court.ruling == verdict { 1 } else { 0 }
+}
