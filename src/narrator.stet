@@ -1,0 +1,187 @@
+// Tells the player what has just happened.
+import ./debate { Claim, Fate }
+import ./game { Change, Game, Happening }
+import ./history { Angle, Report, Troop }
+import ./prose { capitalized, claim_name, letter_name, one_of, paragraph, weekday }
+import ./sloth
+
+// `current` is the game after all of these have happened.
+pub fn narrate(current: Game, happenings: [Happening]) -> Text {
+  var text = ""
+  for happening in happenings {
+    text.add(match happening {
+      :dawn => dawn(current)
+      :claimed(made, target, changes) => claimed(current, made, target, changes)
+      :conceded(made, changes) => conceded(made, changes)
+      :howler_silent => stage_note(one_of(silences, current.court.claims.size))
+      :ruled(_) => closing(current)
+    })
+  }
+
+  if current.court.ruling is none { text.add(sloth.brief(current.court)) }
+  text
+}
+
+const scenes = [
+  "Mist lifts off the canopy. Something very loud clears its throat.",
+  "Rain drips from leaf to leaf. The sloth opens one eye.",
+  "The figs have ripened overnight, and everybody knows it.",
+  "A red sun climbs the ridge. The branches across the gap are already shaking.",
+  "The frogs fall quiet. The sloth has moved nearly a yard since yesterday.",
+]
+
+const silences = [
+  "The howler swells his throat, thinks better of it, and scratches himself.",
+  "The howler takes a sudden interest in a leaf.",
+  "The howler grumbles, but has nothing to add.",
+]
+
+pub fn heading(current: Game) -> Text {
+  morning = current.court.morning()
+  "=== Morning {morning}, {weekday(morning)} ===\n"
+}
+
+fn dawn(current: Game) -> Text {
+  "{heading(current)}{one_of(scenes, current.court.morning() - 1)}\n\n{reports(current)}\n"
+}
+
+// Lists the player's reports by number.
+pub fn reports(current: Game) -> Text {
+  var text = "What your troop has been told (* is a title to the tree):\n"
+  for at, report in current.reports_of(:capuchins) {
+    label = "{"{at + 1}".pad_start(3)}{if report.is_title() { "*" } else { " " }} "
+    text.add(paragraph("{prose.noted(report)} {record_of(current, report)}", label))
+  }
+
+  text
+}
+
+fn record_of(current: Game, report: Report) -> Text {
+  if current.court.concession_of(report) is some(concession) {
+    return "[CONCEDED on {weekday(concession.morning)}]"
+  }
+
+  if current.court.claims.first_where(made => made.report == report) is some(made) {
+    return "[said as {letter_name(made.letter)}]"
+  }
+
+  memory = current.memory_of(report) else return ""
+  "[{sloth.fate_name(memory.fate)} on {weekday(memory.morning)}]"
+}
+
+fn speech(troop: Troop, words: Str) -> Text {
+  paragraph(words, if troop == :howlers { "Howler:  " } else { "You:     " })
+}
+
+fn stage_note(words: Str) -> Text { paragraph("[{words}]", "         ") }
+
+fn claimed(current: Game, made: Claim, target: Claim?, changes: [Change]) -> Text {
+  report = made.report
+  variation = made.letter / 2 + current.court.morning()
+  name = letter_name(made.letter)
+  (lead, purpose) = if target is some(opposed) {
+    angle = report.angle_on(opposed.report) else panic("a claim attacks its target")
+    jeer = if report.troop == :howlers { taunt(current, opposed, changes) } else { "" }
+    (
+      "{jeer} {objection(angle, opposed.report, variation)}",
+      "{name} attacks the {angle.name} of {claim_name(opposed)}.",
+    )
+  } else {
+    (boast(made, variation), "{name} is {prose.owner(report.troop)} title to the tree.")
+  }
+
+  speech(report.troop, "{lead} {prose.spoken(report)}") + stage_note(purpose + effects(changes))
+}
+
+fn boast(made: Claim, variation: Int) -> Text {
+  if made.report.troop == :capuchins {
+    one_of(["The figs are ours.", "We have a right to this tree.", "Move over."], variation)
+  } else if made.letter == 0 {
+    one_of(
+      ["Paws OFF our figs!", "HOO-HOO-HOOO! The tree is ours!", "Go home, little monkeys!"],
+      variation,
+    )
+  } else {
+    one_of(
+      ["Never mind all that. We have another right!", "I have more where that came from!"],
+      variation,
+    )
+  }
+}
+
+fn objection(angle: Angle, opposed: Report, variation: Int) -> Text {
+  witness = opposed.witness.name
+  match angle {
+    :fact => one_of(["That never happened!", "Not so!", "It can't be true."], variation)
+    :witness =>
+      one_of(["Who believes the {witness}?", "The {witness}, of all creatures!"], variation)
+    :relevance => one_of(
+      ["And what of it?", "True or not, it doesn't count.", "You've left out the rest."],
+      variation,
+    )
+  }
+}
+
+// The howler shows that he remembers how the target has fared, today or on an earlier morning.
+fn taunt(current: Game, target: Claim, changes: [Change]) -> Text {
+  name = letter_name(target.letter)
+  if target.has_fallen { return "I saw {name} fall once, and it can fall again." }
+  if current.memory_of(target.report) is some(memory) {
+    day = weekday(memory.morning)
+    return match memory.fate {
+      :stands => "That stood on {day}, and I have lain awake over it."
+      :rescued => "You had to rescue that on {day}. I remember."
+      :knocked_down => "That again? It was knocked down on {day}."
+      :undecided => "We went round and round that on {day}."
+    }
+  }
+
+  rescue =
+    changes.first_where(change => change.made.report.troop == :howlers and change.now == :rescued)
+  if rescue is some(change) {
+    return "You thought {letter_name(change.made.letter)} was down?"
+  }
+
+  match target.report.evidence {
+    :heard => "{name} hangs by a rumor."
+    :glimpsed => "{name} rests on a glimpse."
+    :saw => "{name} looks sturdy, but listen."
+  }
+}
+
+// Returns a sentence for each change, with a space before each. It goes without saying that a new
+// claim stands.
+fn effects(changes: [Change]) -> Text {
+  var text = ""
+  for change in changes {
+    if change.was is none and change.now == :stands { continue }
+    text.add(" {capitalized(claim_name(change.made))} {becomes(change.now)}.")
+  }
+
+  text
+}
+
+table becomes(fate: Fate) -> Str {
+  :stands       => "stands again"
+  :rescued      => "is rescued"
+  :knocked_down => "is knocked down"
+  :undecided    => "is undecided"
+}
+
+fn conceded(made: Claim, changes: [Change]) -> Text {
+  troop = made.report.troop
+  name = letter_name(made.letter)
+  words = match troop {
+    :capuchins => "I concede {name}."
+    :howlers =>
+      one_of(["Oh, have {name}, then. I never liked it.", "Hrrmph. I concede {name}."], made.letter)
+  }
+
+  bound = if troop == :howlers { "He" } else { "You" }
+  speech(troop, words) + stage_note("{bound} may never rely on it again.{effects(changes)}")
+}
+
+fn closing(current: Game) -> Text {
+  court = current.court
+  "\nThe sloth unhooks one arm, and sums up.\n{sloth.in_full(court)}\n{sloth.ruling(court)}{sloth.tally(court)}"
+}

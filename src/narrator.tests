@@ -1,0 +1,36 @@
+import ./samples { ours, theirs }
+
+const promise = Claim { letter: 0, report: theirs(:promise(:howlers), :toucan) }
+const nap = Claim { letter: 1, report: ours(:asleep(:toucan), :coati, :heard) }
+
+test "an attack says where it hits, and what it changes" {
+  changes = [
+    Change { made: promise, was: :stands, now: :knocked_down },
+    Change { made: nap, was: none, now: :stands },
+  ]
+  expect claimed(game.start(1).0, nap, promise, changes).lines() == [
+    "You:     The toucan, of all creatures! On Sunday the toucan slept from dawn to",
+    "         dusk. The coati heard of it.",
+    "         [B attacks the witness of his A. His A is knocked down.]",
+  ]
+}
+
+test "the howler remembers what has fallen, and what he has rescued" {
+  current = game.start(1).0
+  rescue = Change { made: promise, was: :knocked_down, now: :rescued }
+  expect taunt(current, nap, []) == "B hangs by a rumor."
+  expect taunt(current, nap, [rescue]) == "You thought A was down?"
+  expect taunt(current, Claim { ..nap, has_fallen: true }, []).starts_with("I saw B fall once")
+}
+
+test "the list of reports shows what has been said and conceded" {
+  var current = game.start(1).0
+  at = current.reports_of(:capuchins).find_where(report => report.is_title())
+    else panic("there are titles")
+  title = copy current.reports_of(:capuchins)[at]
+  expect record_of(current, title) == ""
+  _ = current.play(:tell(at + 1, none))
+  expect record_of(current, title) == "[said as B]"
+  _ = current.play(:concede(1))
+  expect record_of(current, title) == "[CONCEDED on Monday]"
+}
