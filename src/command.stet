@@ -1,0 +1,69 @@
+// Reads a line that the player has typed.
+import ./debate { Letter }
+import ./game { Action }
+
+pub type Command = act(Action) | list | sum_up | concessions | help | quit
+
+// `usage` shows how the command that the player seems to have meant is written.
+pub type Unclear = unknown | usage(Text)
+
+// Words that make a command read well, and that mean nothing to the game.
+const fillers = ["with", "using", "on"]
+
+pub fn parse(line: Str) -> Command {
+  lowered = line.lower_ascii()
+  words = lowered.words().filter(word => not fillers.has(word))
+  [verb, ..] = words else fail Unclear.unknown
+  operands = words[1..]
+  match verb {
+    "claim" => :act(parse_title(operands) else fail Unclear.usage("claim 3"))
+    "attack" => :act(parse_attack(operands) else fail Unclear.usage("attack A with 3"))
+    "concede" => :act(parse_concession(operands) else fail Unclear.usage("concede B"))
+    else => {
+      command = single_word(verb)
+        else return :act(parse_title(words) else parse_attack(words) else fail Unclear.unknown)
+      if not operands.is_empty() { fail Unclear.usage(verb) }
+      command
+    }
+  }
+}
+
+fn single_word(word: Str) -> Command? {
+  match word {
+    "rest" | "pass" => :act(:rest)
+    "next" => :act(:next_morning)
+    "list" | "history" => :list
+    "sloth" => :sum_up
+    "concessions" => :concessions
+    "help" | "?" => :help
+    "quit" | "exit" => :quit
+    else => none
+  }
+}
+
+fn parse_title(words: [Str]) -> Action? {
+  [number] = words else return none
+  :tell(try number.to_int(), none)
+}
+
+// The letter and the number may come in either order.
+fn parse_attack(words: [Str]) -> Action? {
+  [first, second] = words else return none
+  if first.to_int() is some(number) { return :tell(number, try parse_letter(second)) }
+  :tell(try second.to_int(), try parse_letter(first))
+}
+
+fn parse_concession(words: [Str]) -> Action? {
+  [letter] = words else return none
+  :concede(try parse_letter(letter))
+}
+
+// A morning has far fewer claims than two letters can name, so a longer word is a mistyped command.
+fn parse_letter(word: Str) -> Letter? {
+  if not word.bytes.all(byte => byte is 'a'..='z') { return none }
+  match word.bytes {
+    [only] => Int(only) - 'a'
+    [first, second] => (Int(first) - 'a' + 1) * 26 + Int(second) - 'a'
+    else => none
+  }
+}

@@ -1,0 +1,26 @@
+import ./prose
+
+test parse {
+  "claim 3"            => :act(:tell(3, none))
+  "3"                  => :act(:tell(3, none))
+  "  Attack B with 12" => :act(:tell(12, 1))
+  "attack 12 on b"     => :act(:tell(12, 1))
+  "b 12"               => :act(:tell(12, 1))
+  "concede AA"         => :act(:concede(26))
+  "REST"               => :act(:rest)
+  "sloth"              => :sum_up
+}
+
+test "a line that's unclear is refused, with an example if the verb is known" {
+  expect parse(each("", "with", "dance", "clam 3", "é 3", "99999999999999999999")) fails :unknown
+  expect parse(each("claim", "claim a", "claim 1 2")) fails :usage("claim 3")
+  expect parse(each("attack a", "attack 1 2", "attack a b")) fails :usage("attack A with 3")
+  expect parse("concede 2") fails :usage("concede B")
+  expect parse("quit stalling") fails :usage("quit")
+}
+
+test "a letter reads back as it's printed" {
+  for letter in 0..100 {
+    expect parse("concede {prose.letter_name(letter)}") == :act(:concede(letter))
+  }
+}
