@@ -1,7 +1,7 @@
 // Puts reports, letters and days into words, and words into lines.
 import unicode/wrapping
 import ./debate { Claim, Letter }
-import ./history { Evidence, Report, Troop }
+import ./history { Event, Evidence, Report, Troop }
 
 const line_width = 79
 
@@ -79,9 +79,9 @@ const bribes = ["beetles", "honey", "mangoes", "grubs"]
 
 // Says what happened. A deed and its answers share a word, such as "favor", "promise" or "bribe",
 // so that the player can tell which answers which.
-pub fn deed_text(report: Report, speaker: Troop?) -> Text {
-  day = report.event.day
-  match report.event.deed {
+pub fn deed_text(event: Event, speaker: Troop?) -> Text {
+  day = event.day
+  match event.deed {
     :visit(troop) => "{pronouns(troop, speaker).subject} made the first visit to the tree"
     :favor(troop) => {
       (doer, other) = both(troop, speaker)
@@ -130,10 +130,10 @@ fn both(troop: Troop, speaker: Troop?) -> (Pronouns, Pronouns) {
 
 // A report as its own troop says it aloud.
 pub fn spoken(report: Report) -> Text {
-  "On {weekday(report.event.day)} {deed_text(report, report.troop)}. The {source(report)}."
+  "On {weekday(report.event.day)} {deed_text(report.event, report.troop)}. The {source(report)}."
 }
 
 // A report as an entry in a list.
 pub fn noted(report: Report) -> Text {
-  "{weekday(report.event.day)[..3]}: {capitalized(deed_text(report, none))} ({source(report)})."
+  "{weekday(report.event.day)[..3]}: {capitalized(deed_text(report.event, none))} ({source(report)})."
 }

@@ -107,18 +107,24 @@ fn letters(court: Debate, positions: [Int]) -> Text {
   listed(positions.map(at => letter_name(court.claims[at].letter)))
 }
 
-// Gives the ruling, and the reason for it.
+// Gives the ruling, after the reason for it.
 pub fn ruling(court: Debate) -> Text {
-  titles = positions_of(:stands, court.statuses()).filter(at => court.claims[at].report.is_title())
-  says(match court.verdict() {
-    :won(:capuchins) =>
-      "You have a title that stands... and they have none. The capuchins eat today."
-    :won(:howlers) => "They have a title that stands... and you have none. The howlers eat today."
-    :sharing if titles.is_empty() =>
-      "All that noise... and no title stands. Nobody may keep anybody out. You share."
-    :sharing =>
-      "Each troop has a title that stands... so neither may keep the other out. You share."
-  })
+  verdict = court.verdict()
+  has_title = positions_of(:stands, court.statuses()).any(at => court.claims[at].report.is_title())
+  says(grounds(verdict, has_title)) + says(award(verdict))
+}
+
+table grounds(verdict: Verdict, has_title: Bool) -> Str {
+  :won(:capuchins) | _     => "You have a title that stands... and they have none."
+  :won(:howlers)   | _     => "They have a title that stands... and you have none."
+  :sharing         | true  => "Each troop has a title that stands... so neither may bar the other."
+  :sharing         | false => "All that noise... and no title stands. Nobody may bar anybody."
+}
+
+table award(verdict: Verdict) -> Str {
+  :won(:capuchins) => "The capuchins eat today."
+  :won(:howlers)   => "The howlers eat today."
+  :sharing         => "Both troops eat today."
 }
 
 // Counts the mornings that have been ruled on.

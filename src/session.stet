@@ -1,0 +1,141 @@
+// Answers each of the player's lines with the lines to print.
+import ./command { Unclear }
+import ./debate { Refusal }
+import ./game { Game, Mistake }
+import ./narrator
+import ./prose { letter_name, paragraph, weekday }
+import ./sloth
+
+pub const introduction = """
+  THE FIG TREE DISPUTE
+
+  You speak for the capuchins, and the old sloth is judge. To have the tree to
+  yourselves, end the morning with a title to it standing, and none of the
+  howler's. Type `claim 3` to make report 3 your title, or `attack A with 3` to
+  use it against his claim A. Type `help` for the rest.
+
+
+  """
+
+const help = """
+  claim 3           Make report 3 your title to the tree. Just `3` will do.
+  attack A with 3   Use report 3 against his claim A. Just `a 3` will do.
+  concede B         Give up your claim B for ever, and get its breath back.
+  rest              Say nothing. If he has nothing to add, the sloth rules.
+  next              Go on to the next dawn, after the ruling.
+  list              Show your troop's reports.
+  sloth             Hear how every claim fares, and why.
+  concessions       Show what each side has conceded.
+  quit              Leave the forest.
+
+  A claim stands only when every attack on it is knocked down by a standing
+  claim. Claims that merely circle one another are undecided. A troop wins if it
+  alone has a standing title, and otherwise you share. A title that stands at the
+  ruling is paid in figs, and is spent. Each side has breath for {debate.breaths} claims.
+
+  There are three ways to attack a claim:
+    its fact       Tell something that can't also be true of that day. Saw beats
+                   glimpsed, which beats heard of. Equals go round in a circle.
+    its witness    Show that it slept that day, took their bribe, or tells tales.
+    its relevance  Show that the tree was bare, the favor repaid, and so on.
+
+  A claim attacks everything that it tells against, even your own claims.
+  The howler answers the weakest of your claims that he can.
+
+  """
+
+// Returns what to print, or none if the player is leaving.
+pub fn respond(edit current: Game, line: Str) -> Text? {
+  if line.is_blank() { return prompt(current) }
+  reply = {
+    try obey(edit current, command.parse(line))
+  } catch e {
+    paragraph(match e {
+      Unclear(unclear) => explain_unclear(unclear)
+      Refusal(refusal) => explain_refusal(refusal)
+      Mistake(mistake) => explain_mistake(mistake)
+    })
+  }
+
+  reply + prompt(current)
+}
+
+fn obey(edit current: Game, order: command.Command) -> Text? {
+  match order {
+    :act(action) => {
+      happenings = current.play(action)
+      narrator.narrate(current, happenings)
+    }
+    :list => narrator.reports(current)
+    :sum_up => summary(current)
+    :concessions => concessions(current)
+    :help => help
+    :quit => none
+  }
+}
+
+// Says what the player can do now, as a whole line.
+pub fn prompt(current: Game) -> Text {
+  if current.court.ruling is not none { return "-- Type next for another dawn, or quit.\n" }
+  yours = current.court.breath_of(:capuchins)
+  his = current.court.breath_of(:howlers)
+  choices = if yours > 0 { "Claim, attack, concede or rest." } else { "Concede or rest." }
+  "-- You have {yours.with_noun("breath", "breaths")} left, and he has {his}. {choices}\n"
+}
+
+fn summary(current: Game) -> Text {
+  court = current.court
+  conclusion = if court.ruling is none { sloth.brief(court) } else { sloth.ruling(court) }
+  sloth.in_full(court) + conclusion + sloth.tally(court)
+}
+
+fn concessions(current: Game) -> Text {
+  if current.court.concessions.is_empty() { return "Nobody has conceded anything yet.\n" }
+  var text = ""
+  for concession in current.court.concessions {
+    who = if concession.troop == :howlers { "he" } else { "you" }
+    event = concession.event
+    text.add(
+      paragraph(
+        "{who} gave up saying that on {weekday(event.day)} {prose.deed_text(event, none)}.",
+        "Morning {concession.morning}: ",
+      )
+    )
+  }
+
+  text
+}
+
+fn explain_unclear(unclear: Unclear) -> Text {
+  match unclear {
+    :unknown => "The sloth blinks slowly. Type `help` to see what you can say."
+    :usage(example) => "Say it like this: {example}"
+  }
+}
+
+fn explain_refusal(refusal: Refusal) -> Text {
+  match refusal {
+    :morning_over => "The sloth has ruled on this morning."
+    :conceded(concession) =>
+      "The howler hoots. You conceded that on {weekday(concession.morning)}, and can't rely on it."
+    :already_said(letter) =>
+      "You've said that as {letter_name(letter)}. It already attacks all that it can."
+    :not_a_title => "That's no title to the tree, as those marked * are. Attack a claim with it."
+    :no_such_claim(letter) => "There's no claim {letter_name(letter)} before the sloth."
+    :own_claim(letter) => "{letter_name(letter)} is your own claim."
+    :other_troops_claim(letter) =>
+      "{letter_name(letter)} is his claim. To grant it, concede the claim of yours that it attacks."
+    :too_weak(letter) =>
+      "That contradicts {letter_name(letter)}, but his evidence is firmer than yours."
+    :beside_the_point(letter) =>
+      "That doesn't touch the fact, the witness or the relevance of {letter_name(letter)}."
+    :out_of_breath => "You're out of breath. Concede a claim to get some back, or rest."
+  }
+}
+
+fn explain_mistake(mistake: Mistake) -> Text {
+  match mistake {
+    :no_such_report(number) => "You have no report {number}. Type `list` to see them."
+    :morning_not_over => "The sloth hasn't ruled yet. Type `rest` if you've no more to say."
+  }
+}

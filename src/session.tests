@@ -1,0 +1,41 @@
+import random
+
+fn reply(edit current: Game, line: Str) -> Text {
+  respond(edit current, line) else panic("it isn't quit")
+}
+
+fn any_line(edit rng: random.Rng) -> Text {
+  letter = letter_name(rng.below(7))
+  number = rng.below(14)
+  match rng.below(12) {
+    0 => "claim {number}"
+    1 => "concede {letter}"
+    2 => prose.one_of(["rest", "next"], number)
+    3 => prose.one_of(["list", "sloth", "concessions", "help", "", "eek"], number)
+    else => "attack {letter} with {number}"
+  }
+}
+
+test "every reply is whole lines that fit a terminal, and ends with a prompt" (seed: Int) {
+  var current = game.start(seed).0, rng = random.new(seed)
+  for _ in 0..150 {
+    text = reply(edit current, any_line(edit rng))
+    expect text.ends_with("\n") and text.lines().all(line => line.size <= 80)
+    expect text.lines().last()?.starts_with("-- ") == true
+  }
+}
+
+test "a title that was conceded is refused the next morning" {
+  var current = game.start(1).0
+  reports = current.reports_of(:capuchins)
+  at = reports.find_last_where(report => report.is_title()) else panic("there are titles")
+  expect reply(edit current, "concessions").starts_with("Nobody has conceded anything yet.")
+  _ = reply(edit current, "claim {at + 1}")
+  expect reply(edit current, "concede b").contains("You may never rely on it again.")
+  while current.court.ruling is none { _ = reply(edit current, "rest") }
+  _ = reply(edit current, "next")
+
+  now_at = current.reports_of(:capuchins).find(reports[at]) else panic("it hasn't faded yet")
+  expect reply(edit current, "claim {now_at + 1}").contains("You conceded that on Monday")
+  expect reply(edit current, "concessions").starts_with("Morning 1: you gave up saying that on")
+}
