@@ -85,10 +85,17 @@ fn Night.hear_title(edit self, troop: Troop) {
     for age in 1..days_remembered { events.push(Event { day: @today - age, deed }) }
   }
 
-  // A title that the troop's own stories contradict would be of little use to it.
-  news = events.filter(event => @is_news(event))
-  clean = news.filter(event => not @usable_by(troop).any(own => own.event.contradicts(event)))
-  event = @rng.choice(clean) else @rng.choice(news) else panic("yesterday's titles are all news")
+  // The best title is one that the troop's own stories don't contradict, of a kind that it lacks.
+  var news = events.filter(event => @is_news(event))
+  @rng.shuffle(edit news)
+  own = @usable_by(troop)
+  event = news.min_by(title => {
+    (
+      own.any(report => report.event.contradicts(title)),
+      own.count(report => report.event.deed == title.deed),
+    )
+  }) else panic("yesterday's titles are all news")
+
   witness = @rng.choice(Witness.all) else panic("there are witnesses")
   @reports.push(Report { event, witness, evidence: @draw_evidence(), troop })
 }

@@ -57,3 +57,10 @@ test "histories have attacks from every angle, and circles" {
 
   expect angles.size == 3 and has_circle
 }
+
+test "each troop begins with a visit, a favor and a promise" (seed: Int) {
+  deeds = overnight([], UsedUp {}, 1, seed).map(report => report.event.deed)
+  for troop in Troop.all {
+    expect deeds.has(:visit(troop)) and deeds.has(:favor(troop)) and deeds.has(:promise(troop))
+  }
+}
