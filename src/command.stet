@@ -31,6 +31,7 @@ pub fn parse(line: Str) -> Command {
 fn single_word(word: Str) -> Command? {
   match word {
     "rest" | "pass" => :act(:rest)
+    "share" => :act(:offer_truce)
     "next" => :act(:next_morning)
     "list" | "history" => :list
     "sloth" => :sum_up

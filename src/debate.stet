@@ -35,6 +35,7 @@ pub type Debate {
   pub readonly concessions: List<Concession> = [],
   pub readonly claims: List<Claim> = [],  // This morning's, without those that were conceded.
   pub readonly ruling: Verdict? = none,   // None while this morning's dispute goes on.
+  pub readonly is_truce: Bool = false,    // Whether it ended because the troops agreed to share.
 }
   // Neither troop relies on something that it has conceded.
   claim every made in @claims {
@@ -218,10 +219,20 @@ pub fn Debate.close(edit self) {
   if @ruling is none { @ruling = @verdict() }
 }
 
+// Ends this morning's dispute by agreement, whatever stands.
+pub fn Debate.agree_to_share(edit self) {
+  require @ruling is none
+  claim @ruling == :sharing
+
+  @ruling = :sharing
+  @is_truce = true
+}
+
 // Begins the next morning, once this one has been ruled on.
 pub fn Debate.next_morning(edit self) {
   require @ruling is not none
 
   @earlier.push(@ruling.take() else panic("the morning has been ruled on"))
   @claims.clear()
+  @is_truce = false
 }

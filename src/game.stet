@@ -16,7 +16,12 @@ pub type Game {
 }
 
 // The player's reports are numbered from 1.
-pub type Action = tell(number: Int, target: Letter?) | concede(Letter) | rest | next_morning
+pub type Action =
+  | tell(number: Int, target: Letter?)
+  | concede(Letter)
+  | rest
+  | offer_truce
+  | next_morning
 
 // What an action led to, for the narrator. `changes` are what became of the claims as a result.
 pub type Happening =
@@ -24,6 +29,7 @@ pub type Happening =
   | claimed(made: Claim, target: Claim?, changes: List<Change>)
   | conceded(made: Claim, changes: List<Change>)
   | howler_silent
+  | truce_offered(is_accepted: Bool)
   | ruled(Verdict)
 
 // `was` is none for a claim that has just been made.
@@ -47,6 +53,11 @@ pub fn Game.memory_of(self, report: Report) -> Memory? {
   @memories.last_where(memory => memory.report == report)
 }
 
+// Returns who would eat if both troops told everything that they haven't conceded.
+pub fn Game.verdict_if_all_told(self) -> Verdict {
+  debate.verdict_on(@known.filter(report => @court.concession_of(report) is none))
+}
+
 // Takes the player's action, and the howler's reply to it.
 pub fn Game.play(edit self, action: Action) -> List<Happening> {
   claim if fails { self == old self }
@@ -63,6 +74,13 @@ pub fn Game.play(edit self, action: Action) -> List<Happening> {
     :rest => {
       if @court.ruling is not none { fail debate.Refusal.morning_over }
       @howlers_turn() else @close()
+    }
+    // Nor does an offer that he turns down.
+    :offer_truce => {
+      if @court.ruling is not none { fail debate.Refusal.morning_over }
+      is_accepted = rival.accepts_truce(@court, @howlers_move())
+      if is_accepted { @court.agree_to_share() }
+      [:truce_offered(is_accepted)]
     }
     :next_morning => {
       if @court.ruling is none { fail Mistake.morning_not_over }
@@ -138,7 +156,7 @@ fn Game.remember(edit self) {
   @memories.retain(memory => memory.morning > morning - gossip.days_remembered)
   for at, fate in @court.fates() {
     report = @court.claims[at].report
-    is_spent = report.is_title() and fate is :stands | :rescued
+    is_spent = not @court.is_truce and report.is_title() and fate is :stands | :rescued
     @memories.push(Memory { report, morning, fate, is_spent })
   }
 }

@@ -1,5 +1,6 @@
 import random
 import ./history { Event }
+import ./samples { ours, theirs }
 
 // Returns each claim that the player could make now.
 fn Game.open_moves(self) -> List<Action> {
@@ -16,13 +17,14 @@ fn Game.open_moves(self) -> List<Action> {
 
 // Mostly returns an action that's allowed, so that a game gets somewhere.
 fn Game.any_action(self, edit rng: random.Rng) -> Action {
-  roll = rng.below(10)
+  roll = rng.below(11)
   if roll == 0 {
     return :tell(rng.between(-1, 15), Letter.of(rng.between(-1, 8)))
   }
 
   if roll <= 2 { return :concede(rng.below(8)) }
   if @court.ruling is not none { return :next_morning }
+  if roll == 4 { return :offer_truce }
   if roll == 3 { :rest } else { rng.choice(@open_moves()) else :rest }
 }
 
@@ -79,7 +81,7 @@ fn Listener.hear(edit self, happening: Happening) {
       @conceded.push((made.report.troop, made.report.event))
       @said.retain(other => other.letter != made.letter)
     }
-    :howler_silent => {}
+    :howler_silent | :truce_offered(_) => {}
     :ruled(verdict) => {
       titles = standing_among(@reports()).filter(report => report.is_title())
       holders = Set.of(titles.map(title => title.troop)).keys()
@@ -135,4 +137,33 @@ test "a report's number has to be in the list" {
   var game = start(1).0
   number = each(Int.min_value(), 0, game.reports_of(:capuchins).size + 1)
   expect game.play(:tell(number, none)) fails Mistake.no_such_report(_)
+}
+
+// A morning on which each troop has one title, and nothing else to say.
+fn level_game() -> Game {
+  known = [theirs(:favor(:howlers), :toucan), ours(:visit(:capuchins), :macaw)]
+  var game = Game { seed: 1, court: Debate.new(), known: copy known[..] }
+  expect game.howlers_turn() is not none
+  expect game.play(:offer_truce) == [:truce_offered(false)]
+  _ = game.play(:tell(1, none))
+  game
+}
+
+test "a ruling spends the titles that stand, and a truce doesn't" {
+  (ending, is_kept) = each((Action.rest, false), (Action.offer_truce, true))
+  var game = level_game()
+  titles = game.court.reports()
+  _ = game.play(ending)
+  expect game.court.ruling == :sharing and game.verdict_if_all_told() == :sharing
+  expect game.play(:offer_truce) fails debate.Refusal.morning_over
+  _ = game.play(:next_morning)
+  expect titles.all(title => game.known.has(title) == is_kept) and not game.court.is_truce
+}
+
+test "hindsight counts what nobody said, and not what was conceded" {
+  var game = level_game()
+  game.known.push(ours(:repaid(:howlers), :coati))
+  expect game.verdict_if_all_told() == :won(:capuchins)
+  _ = game.play(:concede(1))
+  expect game.verdict_if_all_told() == :sharing
 }

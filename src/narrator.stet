@@ -14,6 +14,7 @@ pub fn narrate(current: Game, happenings: [Happening]) -> Text {
       :claimed(made, target, changes) => claimed(current, made, target, changes)
       :conceded(made, changes) => conceded(made, changes)
       :howler_silent => stage_note(one_of(silences, current.court.claims.size))
+      :truce_offered(is_accepted) => truce(current, is_accepted)
       :ruled(_) => closing(current)
     })
   }
@@ -181,7 +182,26 @@ fn conceded(made: Claim, changes: [Change]) -> Text {
   speech(troop, words) + stage_note("{bound} may never rely on it again.{effects(changes)}")
 }
 
+fn truce(current: Game, is_accepted: Bool) -> Text {
+  offer = speech(:capuchins, "There are figs enough for both of us. Shall we share?")
+  if not is_accepted {
+    return offer + speech(:howlers, "Share? I can smell victory from here!")
+  }
+
+  answer = if current.court.verdict() == :won(:capuchins) {
+    "When you had me beaten? That is... annoyingly handsome of you. Yes."
+  } else {
+    "Hrrmph. The sunny side is ours, then."
+  }
+
+  offer + speech(:howlers, answer) + closing(current)
+}
+
 fn closing(current: Game) -> Text {
   court = current.court
-  "\nThe sloth unhooks one arm, and sums up.\n{sloth.in_full(court)}\n{sloth.ruling(court)}{sloth.tally(court)}"
+  summary = "\nThe sloth unhooks one arm, and sums up.\n{sloth.in_full(court)}\n"
+  summary
+    + sloth.ruling(court)
+    + sloth.hindsight(current.verdict_if_all_told())
+    + sloth.tally(court)
 }

@@ -124,6 +124,14 @@ pub fn choose(court: Debate, known: [Report], fell_before: [Event]) -> Move? {
   Move { ..move, concession: letter }
 }
 
+// He agrees to share unless the tree is his, or would be after his next move.
+pub fn accepts_truce(court: Debate, next_move: Move?) -> Bool {
+  if court.verdict() == :won(:howlers) { return false }
+  move = next_move else return true
+  kept = court.claims.filter(made => made.letter != move.concession).map(made => made.report)
+  debate.verdict_on(kept + [move.report]) != :won(:howlers)
+}
+
 // Returns the title that he gives up for good when he has lost the morning.
 pub fn parting_concession(court: Debate) -> Letter? {
   if court.verdict() != :won(:capuchins) { return none }

@@ -74,3 +74,10 @@ test "he never uses what he has conceded" {
   court.next_morning()
   expect choose(court, [their_favor], []) is none
 }
+
+test "he shares only if he can't get ahead at once" {
+  expect not accepts_truce(after([(their_favor, none)]), none)
+  level = after([(their_favor, none), (ours(:visit(:capuchins), :macaw), none)])
+  expect accepts_truce(level, none)
+  expect not accepts_truce(level, choose(level, [theirs(:bare, :iguana)], []))
+}

@@ -22,6 +22,8 @@ const help = """
   attack A with 3   Use report 3 against his claim A. Just `a 3` will do.
   concede B         Give up your claim B for ever, and get its breath back.
   rest              Say nothing. If he has nothing to add, the sloth rules.
+  share             Offer to share. If he agrees, the morning ends and no title
+                    is spent.
   next              Go on to the next dawn, after the ruling.
   list              Show your troop's reports.
   sloth             Hear how every claim fares, and why.
@@ -79,7 +81,12 @@ pub fn prompt(current: Game) -> Text {
   if current.court.ruling is not none { return "-- Type next for another dawn, or quit.\n" }
   yours = current.court.breath_of(:capuchins)
   his = current.court.breath_of(:howlers)
-  choices = if yours > 0 { "Claim, attack, concede or rest." } else { "Concede or rest." }
+  choices = if yours > 0 {
+    "Claim, attack, concede, share or rest."
+  } else {
+    "Concede, share or rest."
+  }
+
   "-- You have {yours.with_noun("breath", "breaths")} left, and he has {his}. {choices}\n"
 }
 

@@ -10,7 +10,7 @@ fn any_line(edit rng: random.Rng) -> Text {
   match rng.below(12) {
     0 => "claim {number}"
     1 => "concede {letter}"
-    2 => prose.one_of(["rest", "next"], number)
+    2 => prose.one_of(["rest", "next", "share"], number)
     3 => prose.one_of(["list", "sloth", "concessions", "help", "", "eek"], number)
     else => "attack {letter} with {number}"
   }

@@ -109,6 +109,10 @@ fn letters(court: Debate, positions: [Int]) -> Text {
 
 // Gives the ruling, after the reason for it.
 pub fn ruling(court: Debate) -> Text {
+  if court.is_truce {
+    return says("Agreed? Then I needn't think. {award(:sharing)}")
+  }
+
   verdict = court.verdict()
   has_title = positions_of(:stands, court.statuses()).any(at => court.claims[at].report.is_title())
   says(grounds(verdict, has_title)) + says(award(verdict))
@@ -125,6 +129,17 @@ table award(verdict: Verdict) -> Str {
   :won(:capuchins) => "The capuchins eat today."
   :won(:howlers)   => "The howlers eat today."
   :sharing         => "Both troops eat today."
+}
+
+// Says how it would have ended if the troops had had the breath to tell everything.
+pub fn hindsight(verdict: Verdict) -> Text {
+  says("Had every story been told... {outcome_of_all(verdict)}.")
+}
+
+table outcome_of_all(verdict: Verdict) -> Str {
+  :won(:capuchins) => "the tree would be yours"
+  :won(:howlers)   => "the tree would be theirs"
+  :sharing         => "only sharing would be defensible"
 }
 
 // Counts the mornings that have been ruled on.
