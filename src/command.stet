@@ -2,7 +2,7 @@
 import ./debate { Letter }
 import ./game { Action }
 
-pub type Command = act(Action) | list | sum_up | concessions | help | quit
+pub type Command = act(Action) | list | hint | sum_up | concessions | help | quit
 
 // `usage` shows how the command that the player seems to have meant is written.
 pub type Unclear = unknown | usage(Text)
@@ -34,6 +34,7 @@ fn single_word(word: Str) -> Command? {
     "share" => :act(:offer_truce)
     "next" => :act(:next_morning)
     "list" | "history" => :list
+    "hint" => :hint
     "sloth" => :sum_up
     "concessions" => :concessions
     "help" | "?" => :help

@@ -71,6 +71,11 @@ pub fn Debate.concession_of(self, report: Report) -> Concession? {
   )
 }
 
+// Whether the report has been neither told this morning nor conceded.
+pub fn Debate.is_unused(self, report: Report) -> Bool {
+  not @claims.any(made => made.report == report) and @concession_of(report) is none
+}
+
 // Returns each claim's status, in the order of `claims`.
 pub fn Debate.statuses(self) -> List<Status> { judge(@reports()) }
 

@@ -100,8 +100,7 @@ fn easiest_concession(court: Debate) -> Letter? {
 // Returns his best move while he has the breath for it. He only adds a title if he has no answer,
 // and isn't winning.
 fn best_move(court: Debate, known: [Report], fell_before: [Event]) -> Move? {
-  said = court.reports()
-  sayable = known.filter(report => not said.has(report) and court.concession_of(report) is none)
+  sayable = known.filter(report => court.is_unused(report))
   if to_weakest(answers(court, sayable)) is some(answer) {
     return Move { report: answer.report, target: answer.target, concession: none }
   }

@@ -2,6 +2,7 @@
 import ./command { Unclear }
 import ./debate { Refusal }
 import ./game { Game, Mistake }
+import ./hints
 import ./narrator
 import ./prose { letter_name, paragraph, weekday }
 import ./sloth
@@ -12,7 +13,7 @@ pub const introduction = """
   You speak for the capuchins, and the old sloth is judge. To have the tree to
   yourselves, end the morning with a title to it standing, and none of the
   howler's. Type `claim 3` to make report 3 your title, or `attack A with 3` to
-  use it against his claim A. Type `help` for the rest.
+  use it against his claim A. Type `hint` if stuck, or `help` for the rules.
 
 
   """
@@ -26,6 +27,7 @@ const help = """
                     is spent.
   next              Go on to the next dawn, after the ruling.
   list              Show your troop's reports.
+  hint              Show which of them attack his claims.
   sloth             Hear how every claim fares, and why.
   concessions       Show what each side has conceded.
   quit              Leave the forest.
@@ -69,6 +71,7 @@ fn obey(edit current: Game, order: command.Command) -> Text? {
       narrator.narrate(current, happenings)
     }
     :list => narrator.reports(current)
+    :hint => hints.suggestions(current.court, current.reports_of(:capuchins))
     :sum_up => summary(current)
     :concessions => concessions(current)
     :help => help

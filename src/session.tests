@@ -11,7 +11,7 @@ fn any_line(edit rng: random.Rng) -> Text {
     0 => "claim {number}"
     1 => "concede {letter}"
     2 => prose.one_of(["rest", "next", "share"], number)
-    3 => prose.one_of(["list", "sloth", "concessions", "help", "", "eek"], number)
+    3 => prose.one_of(["list", "hint", "sloth", "concessions", "help", "", "eek"], number)
     else => "attack {letter} with {number}"
   }
 }
