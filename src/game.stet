@@ -23,7 +23,8 @@ pub type Action =
   | offer_truce
   | next_morning
 
-// What an action led to, for the narrator. `changes` are what became of the claims as a result.
+// What an action led to, for the narrator. `target` is as it was before the attack, and `changes`
+// are what became of the claims as a result.
 pub type Happening =
   | dawn
   | claimed(made: Claim, target: Claim?, changes: List<Change>)
@@ -93,9 +94,10 @@ pub fn Game.play(edit self, action: Action) -> List<Happening> {
 
 fn tell(edit court: Debate, report: Report, target: Letter?) -> Happening {
   before = fates_by_letter(court)
+  opposed: Claim? = court.claims.first_where(other => other.letter == target)
   court.make_claim(report, target)
   made = court.claims.last() else panic("a claim has just been made")
-  :claimed(made, court.claims.first_where(other => other.letter == target), changes(before, court))
+  :claimed(made, opposed, changes(before, court))
 }
 
 fn concede(edit court: Debate, troop: Troop, letter: Letter) -> Happening {

@@ -167,3 +167,9 @@ test "hindsight counts what nobody said, and not what was conceded" {
   _ = game.play(:concede(1))
   expect game.verdict_if_all_told() == :sharing
 }
+
+test "an attack's target isn't reported as having fallen before the attack" {
+  var game = level_game()
+  game.known.push(ours(:repaid(:howlers), :coati))
+  expect game.play(:tell(2, 0))[0] is :claimed(_, some(target), _) and not target.has_fallen
+}
