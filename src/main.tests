@@ -21,7 +21,7 @@ test "a silent player loses two mornings, and the rest of the input is left afte
 test "each line is answered before the next is read" with scenarios {
   with_game(() => {
     process = start_command("--seed 1", has_terminal: true)
-    expect becomes_true(1s, () => process.terminal_output().contains("You have 4 breaths left"))
+    expect becomes_true(1s, () => process.terminal_output().contains("You have 4 breaths,"))
     process.type_text("concede a\n")
     expect becomes_true(1s, () => process.terminal_output().contains("A is his claim."))
     process.type_text("quit\n")

@@ -150,23 +150,19 @@ fn taunt(current: Game, target: Claim, changes: [Change]) -> Text {
   }
 }
 
-// Returns a sentence for each change, with a space before each. It goes without saying that a new
+// Returns a sentence for each new fate, with a space before each. It goes without saying that a new
 // claim stands.
 fn effects(changes: [Change]) -> Text {
+  notable = changes.filter(change => change.was is not none or change.now != :stands)
   var text = ""
-  for change in changes {
-    if change.was is none and change.now == :stands { continue }
-    text.add(" {capitalized(claim_name(change.made))} {becomes(change.now)}.")
+  for fate in [Fate.knocked_down, :undecided, :rescued, :stands] {
+    names = notable.filter(change => change.now == fate).map(change => claim_name(change.made))
+    if names.is_empty() { continue }
+    verb = if names.size == 1 { "is" } else { "are" }
+    text.add(" {capitalized(prose.listed(names))} {verb} {sloth.fate_name(fate)}.")
   }
 
   text
-}
-
-table becomes(fate: Fate) -> Str {
-  :stands       => "stands again"
-  :rescued      => "is rescued"
-  :knocked_down => "is knocked down"
-  :undecided    => "is undecided"
 }
 
 fn conceded(made: Claim, changes: [Change]) -> Text {

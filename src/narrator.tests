@@ -15,6 +15,14 @@ test "an attack says where it hits, and what it changes" {
   ]
 }
 
+test "claims with the same new fate share a sentence" {
+  changes = [
+    Change { made: promise, was: :stands, now: :undecided },
+    Change { made: nap, was: none, now: :undecided },
+  ]
+  expect effects(changes) == " His A and your B are undecided."
+}
+
 test "the howler remembers what has fallen, and what he has rescued" {
   current = game.start(1).0
   rescue = Change { made: promise, was: :knocked_down, now: :rescued }

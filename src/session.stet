@@ -90,7 +90,7 @@ pub fn prompt(current: Game) -> Text {
     "Concede, share or rest."
   }
 
-  "-- You have {yours.with_noun("breath", "breaths")} left, and he has {his}. {choices}\n"
+  "-- You have {yours.with_noun("breath", "breaths")}, and he has {his}. {choices}\n"
 }
 
 fn summary(current: Game) -> Text {

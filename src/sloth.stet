@@ -26,11 +26,18 @@ pub fn brief(court: Debate) -> Text {
   ]
 
   attacks = history.attacks_among(court.reports())
+  var waiting = List<Int>()
   for at in positions_of(:undecided, statuses) {
     circle = attacks.circle_of(at)
-    if circle.first() == at {
+    if circle.is_empty() {
+      waiting.push(at)
+    } else if circle[0] == at {
       sentences.push("{letters(court, circle)} merely circle, and are undecided.")
     }
+  }
+
+  if not waiting.is_empty() {
+    sentences.push("That leaves {letters(court, waiting)} undecided too.")
   }
 
   says("{sentences.join(" ")} As things are, {outlook(court.verdict())}.")

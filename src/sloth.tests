@@ -38,7 +38,10 @@ test "a rescue is explained" {
 }
 
 test "a circle is reported as undecided, and so is what hangs on it" {
-  expect brief(circle()).contains("Nothing stands. B and C merely circle, and are undecided.")
+  expect brief(circle()).lines() == [
+    "Sloth:   Nothing stands. B and C merely circle, and are undecided. That leaves",
+    "         A undecided too. As things are, you would share.",
+  ]
   expect in_full(circle()).lines().filter(line => line.contains("UNDECIDED")) == [
     "  A  His title, UNDECIDED. B attacks its witness, and that hangs on a circle.",
     "  B  Your attack, UNDECIDED. It goes round in a circle with C.",
