@@ -1,4 +1,5 @@
 // The rules of the dispute, which bind both troops alike.
+import json { Json }
 import ./history { Event, Report, Troop }
 import ./standing { Status }
 
@@ -38,6 +39,7 @@ pub type Debate {
   pub readonly is_truce: Bool = false,    // Whether it ended because the troops agreed to share.
 }
   // Neither troop relies on something that it has conceded.
+  // allow(slow-guard): a morning has only a few claims, and the file is the player's own
   claim every made in @claims {
     every concession in @concessions {
       concession.troop != made.report.troop or concession.event != made.report.event
@@ -47,6 +49,8 @@ pub type Debate {
   claim every method {
     every concession in old @concessions { @concessions.has(concession) }
   }
+
+pub Debate is Json
 
 pub fn Debate.new() -> Debate { Debate {} }
 
@@ -180,9 +184,26 @@ pub fn Debate.make_claim(edit self, report: Report, target: Letter?) {
   claim if fails { self == old self }
 
   if @refusal(report, target) is some(refusal) { fail refusal }
-  morning = @morning()
-  letter = @claims.size + @concessions.count(concession => concession.morning == morning)
+  letter = @next_letter()
   @claims = marking_fallen(@claims + [Claim { letter, report }])
+}
+
+fn Debate.next_letter(self) -> Letter {
+  @claims.size + @concessions.count(concession => concession.morning == @morning())
+}
+
+// Whether play could have led here, as far as later play depends on it. It's for a saved game,
+// which may have been damaged.
+pub fn Debate.is_sound(self) -> Bool {
+  letters = @claims.map(made => made.letter)
+  Set.of(letters).size == letters.size
+    and letters.all(letter => letter < @next_letter())
+    and Set.of(@reports().map(report => report.event)).size == letters.size
+    and Troop.all.all(troop => @breath_of(troop) >= 0)
+    and @concessions.all(concession => concession.event.day < concession.morning <= @morning())
+    and @claims.all(made => made.report.event.day < @morning())
+    and (@ruling is none or @ruling == if @is_truce { :sharing } else { @verdict() })
+    and (@ruling is not none or not @is_truce)
 }
 
 // Withdraws one of the troop's claims for good, which gives the troop its breath back.

@@ -1,5 +1,6 @@
 // Runs the mornings: whose turn it is, when the sloth rules, and what carries over to the next
 // dawn.
+import json { Json }
 import ./debate { Claim, Debate, Fate, Letter, Verdict }
 import ./gossip
 import ./history { Report, Troop }
@@ -14,6 +15,8 @@ pub type Game {
   known: List<Report> = [],     // Both troops' reports, which stay the same all morning.
   memories: List<Memory> = [],  // Oldest first.
 }
+
+pub Game is Json { is_saved = true }
 
 // The player's reports are numbered from 1.
 pub type Action =
@@ -47,6 +50,12 @@ pub fn start(seed: Int) -> (Game, List<Happening>) {
 
 pub fn Game.reports_of(self, troop: Troop) -> List<Report> {
   @known.filter(report => report.troop == troop)
+}
+
+// Whether a game that was read from a file is safe to go on with.
+pub fn Game.is_sound(self) -> Bool {
+  reports = @known + @memories.map(memory => memory.report)
+  @court.is_sound() and reports.all(report => report.event.day < @court.morning())
 }
 
 // Returns how this report fared the last time that it was told, before this morning.

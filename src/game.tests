@@ -109,6 +109,7 @@ test "whole games keep the rules, as a listener would judge them" (seed: Int) {
 
     for happening in happenings { listener.hear(happening) }
     expect game.court.fates() == listener.fates()
+    expect game.is_sound()
   }
 }
 

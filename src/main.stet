@@ -1,28 +1,50 @@
 // Plays the game on standard input and output, a whole line at a time.
 import cli
 import io
-import ./game
+import system
+import ./game { Game }
 import ./narrator
+import ./saved { SaveFile }
 import ./session
 
 // Argue with a howler monkey over who may eat from the fig tree.
 data Options {
-  seed: Int?,  // generate the history from this number, to play it again
+  file: cli.File?,  // keep the game in this file, and go on with it if it exists
+  seed: Int?,       // generate a new game's history from this number
 }
 
-Options is cli.Cli { seed as "--seed N" }
+Options is cli.Cli { file as "FILE", seed as "--seed N" }
+
+type OtherSeed { saved_seed: Int }
+
+// Returns the game, and what to print first.
+fn begin(earlier: Game?, seed: Int?) -> (Game, Text) {
+  if earlier is some(current) {
+    if seed is not none and seed != current.seed { fail OtherSeed { saved_seed: current.seed } }
+    return (current, session.recap(current))
+  }
+
+  (current, opening) = game.start(seed else Random.below(1_000_000))
+  text = session.introduction + narrator.narrate(current, opening) + session.prompt(current)
+  (current, text)
+}
+
+// Saves before it prints, so that nothing the player has seen can be lost.
+fn show(text: Str, current: Game, edit file: SaveFile?) {
+  if edit file is some(kept) { kept.save(current) }
+  io.write_stdout(text)
+}
 
 fn play(options: Options) {
-  (started, opening) = game.start(options.seed else Random.below(1_000_000))
+  var file: SaveFile? = if options.file is some(named) { saved.open(named.path()) } else { none }
+  (started, opening) = begin(if file is some(kept) { kept.load() } else { none }, options.seed)
   var current = started
-  io.write_stdout(
-    session.introduction + narrator.narrate(current, opening) + session.prompt(current)
-  )
+  show(opening, current, edit file)
 
   var input = io.stdin()
   while input.read_line() is some(line) {
     reply = session.respond(edit current, line.utf8_lossy()) else break
-    io.write_stdout(reply)
+    show(reply, current, edit file)
   }
 
   io.write_stdout("The sloth is already asleep. This was history {current.seed}.\n")
@@ -30,6 +52,16 @@ fn play(options: Options) {
 
 fn main() -> u8 {
   options = cli.read<Options>("figtree") catch e { return cli.report(e) }
-  play(options) catch e { return io.report(1, "figtree: {e}") }
+  play(options) catch e {
+    return match e {
+      io.Error(failure) => io.report(1, "figtree: {failure}")
+      saved.NotAGame(failure) => io.report(
+        2,
+        "figtree: that file isn't a saved game: {system.unquoted_line(failure.reason)}",
+      )
+      OtherSeed(other) => io.report(2, "figtree: that file's game has the seed {other.saved_seed}")
+    }
+  }
+
   0
 }

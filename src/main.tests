@@ -1,5 +1,7 @@
 // These tests run the real main on a simulated machine.
-import server/scenarios { becomes_true, run_command, start_command }
+import server/scenarios {
+  becomes_true, check_all_or_nothing, read_file, run_command, start_command, write_file,
+}
 
 fn with_game(scene: fn()) { scenarios.run(main, autostart: false, scene) }
 
@@ -46,4 +48,58 @@ test "bytes that aren't text are only a bad command" with scenarios {
 
 test "a bad option exits with 2" with scenarios {
   with_game(() => { expect run_command("--seed fig").exit_code == 2 })
+}
+
+// With the seed 4, this attacks, claims a title and concedes it, and goes on to the second morning.
+const first_morning = "a 5\n7\nconcede d\nrest\nrest\nrest\nnext\n"
+
+test "a saved game goes on as if it had never stopped" with scenarios {
+  with_game(() => {
+    _ = run_command("whole --seed 4", input: first_morning)
+    for line in first_morning.lines() {
+      expect run_command("parts --seed 4", input: line).exit_code == 0
+    }
+
+    expect read_file("parts") == read_file("whole")
+    resumed = run_command("parts").stdout
+    expect resumed.starts_with("=== Morning 2") and resumed.contains("[CONCEDED on")
+  })
+}
+
+test "a file that isn't this game is refused, and left alone" with scenarios {
+  with_game(() => {
+    _ = run_command("game --seed 4", input: "a 5\n")
+    good = read_file("game") else panic("it was saved")
+    expect run_command("game --seed 5").stderr == "figtree: that file's game has the seed 4\n"
+    for bad in [
+      "",
+      "shopping list",
+      good.first_bytes(200),
+      good.replace(`"letter":1`, `"letter":0`),
+    ] {
+      write_file("game", bad)
+      refused = run_command("game", input: "rest\n")
+      expect refused.exit_code == 2 and refused.stderr.contains("isn't a saved game")
+      expect read_file("game") == bad
+    }
+  })
+}
+
+test "of two sittings at once, the later to move stops, and erases no concession" with scenarios {
+  with_game(() => {
+    _ = run_command("game --seed 4", input: "a 5\n")
+    stale = start_command("game", has_terminal: true)
+    expect becomes_true(1s, () => stale.terminal_output().contains("You have 3 breaths"))
+    expect run_command("game", input: "concede b\n").exit_code == 0
+    stale.type_text("7\n")
+    expect stale.wait_for_exit(1s) == 1
+    expect run_command("game", input: "concessions\n").stdout.contains("Morning 1: you gave up")
+  })
+}
+
+test "whatever fails, a concession is saved whole or not at all" with scenarios {
+  with_game(() => {
+    _ = run_command("game --seed 4", input: "a 5\n")
+    check_all_or_nothing("game", input: "concede b\n", reads: ["game"])
+  })
 }

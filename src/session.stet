@@ -79,6 +79,11 @@ fn obey(edit current: Game, order: command.Command) -> Text? {
   }
 }
 
+// Reminds a returning player of how things stand.
+pub fn recap(current: Game) -> Text {
+  "{narrator.heading(current)}{narrator.reports(current)}\n{summary(current)}{prompt(current)}"
+}
+
 // Says what the player can do now, as a whole line.
 pub fn prompt(current: Game) -> Text {
   if current.court.ruling is not none { return "-- Type next for another dawn, or quit.\n" }

@@ -16,3 +16,10 @@ expect_text first 'The howlers eat today'
 # A very long line is only a bad command.
 head -c 20000000 /dev/zero | tr '\0' a | "$PROGRAM" --seed 1 > out
 expect_text out 'The sloth blinks slowly'
+
+# A long feud is saved after every move, and can be taken up again.
+for _ in $(seq 300); do printf '1\n2\n3\n4\na 5\na 6\nconcede b\nrest\nrest\nrest\nrest\nrest\nrest\nnext\n'; done > lines
+"$PROGRAM" feud.json --seed 2 < lines > out
+echo concessions | "$PROGRAM" feud.json > out
+expect_text out '=== Morning 301'
+expect_text out 'you gave up saying that'
