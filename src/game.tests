@@ -174,3 +174,50 @@ test "an attack's target isn't reported as having fallen before the attack" {
   game.known.push(ours(:repaid(:howlers), :coati))
   expect game.play(:tell(2, 0))[0] is :claimed(_, some(target), _) and not target.has_fallen
 }
+
+// 2 for a claim that stands, 0 for one that's knocked down and otherwise 1.
+fn heights(said: [Report]) -> List<Int> {
+  standing = standing_among(said)
+  said.map(report => {
+    if standing.has(report) {
+      2
+    } else if standing.any(other => other.attacks(report)) {
+      0
+    } else {
+      1
+    }
+  })
+}
+
+// Returns the player's supports that this report would shake, if it would cost the howler nothing.
+fn safely_shaken(said: List<Report>, answer: Report) -> List<Report> {
+  before = heights(said)
+  after = heights(said + [answer])
+  var shaken = List<Report>()
+  for at, report in said {
+    gain = after[at] - before[at]
+    if (if report.troop == :howlers { gain < 0 } else { gain > 0 }) { return [] }
+    holds_up_case =
+      report.is_title() or said.any(his => his.troop == :howlers and report.attacks(his))
+    if gain < 0 and answer.attacks(report) and holds_up_case { shaken.push(report) }
+  }
+
+  shaken
+}
+
+test "the howler never passes over a weaker support that he could safely answer" (seed: Int) {
+  var game = start(seed).0, rng = random.new(seed)
+  for _ in 0..3 {
+    move = rng.choice(game.open_moves()) else break
+    :tell(number, target) = move else panic("open moves are claims")
+    var court = copy game.court
+    court.make_claim(game.reports_of(:capuchins)[number - 1], target)
+    said = court.reports()
+    unsaid = game.reports_of(:howlers).filter(report => not said.has(report))
+    reply = game.play(move)[1]
+    for support in unsaid.flat_map(answer => safely_shaken(said, answer)) {
+      expect reply is :claimed(_, some(chosen), _)
+        and Int(chosen.report.evidence) <= Int(support.evidence)
+    }
+  }
+}
