@@ -1,13 +1,7 @@
-import ./samples { ours, theirs }
+import ./samples { after, ours, theirs }
 
 const their_favor = theirs(:favor(:howlers), :toucan)
 const their_promise = theirs(:promise(:howlers), :iguana, :saw, day: -2)
-
-fn after(moves: [(Report, Letter?)]) -> Debate {
-  var court = Debate.new()
-  for (report, target) in moves { court.make_claim(report, target) }
-  court
-}
 
 test "he opens with his firmest title, unless he remembers it being knocked down" {
   known = [their_favor, their_promise]

@@ -1,4 +1,5 @@
-// Short ways for tests to write reports.
+// Short ways for tests to write reports and debates.
+import ./debate { Debate, Letter }
 import ./history { Deed, Event, Evidence, Report, Troop, Witness }
 
 pub fn ours(deed: Deed, witness: Witness, evidence: Evidence = :glimpsed, day: Int = 0) -> Report {
@@ -12,4 +13,11 @@ pub fn theirs(
   day: Int = 0,
 ) -> Report {
   Report { ..ours(deed, witness, evidence, day), troop: Troop.howlers }
+}
+
+// Returns the debate after these claims, each with its target.
+pub fn after(moves: [(Report, Letter?)]) -> Debate {
+  var court = Debate.new()
+  for (report, target) in moves { court.make_claim(report, target) }
+  court
 }

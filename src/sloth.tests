@@ -1,12 +1,4 @@
-import ./debate { Letter }
-import ./history { Report }
-import ./samples { ours, theirs }
-
-fn after(moves: [(Report, Letter?)]) -> Debate {
-  var court = Debate.new()
-  for (report, target) in moves { court.make_claim(report, target) }
-  court
-}
+import ./samples { after, ours, theirs }
 
 fn rescue() -> Debate {
   after([
