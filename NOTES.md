@@ -2,7 +2,8 @@
 
 ## Open questions about the spec
 - **What is conceded?** We take it that a troop concedes one of its own claims, and so gives up the
-  event behind it. Admitting one of the other side's claims is done by conceding what it attacks.
+  event behind it, at once and for good. Admitting one of the other side's claims is done by
+  conceding what it attacks.
 - **Who eats when both troops have a standing claim to the tree, or neither has?** They share it.
 - **Which support is the weakest?** The one with the poorest evidence, among those that the howler
   has a working answer to.
@@ -14,3 +15,30 @@
 4. A troop gets the tree to itself only if it has a standing claim to it and the other has none.
 5. The howler answers my weakest support, and plays by the same rules as I do.
 6. A move that's refused costs me nothing, and every morning can be brought to an end.
+
+## Other rules
+- A claim is one witness's report of one event. Each troop knows only its own reports.
+- A claim attacks everything said that morning that it tells against, even its own troop's claims.
+- Evidence runs from saw, through glimpsed, to heard of. Of two reports that contradict each other,
+  the firmer attacks the weaker, and equals circle. Other attacks work whatever the evidence.
+- Sleep spoils a witness's reports of that day, a bribe its reports for that troop, and a tall tale
+  all of its reports.
+- A claim is rescued if it stands now, and was knocked down earlier in the morning.
+- Each side has breath for four claims at once. Conceding one gives its breath back, and takes no
+  turn.
+- The howler opens each morning, and may reply once to each claim or rest. The sloth rules when the
+  player rests and he has nothing to add.
+- He makes no answer that leaves him worse off, and adds a title only when he has no answer and isn't
+  winning. He prefers titles that he hasn't seen knocked down.
+- He concedes a fallen claim when he's out of breath and that would change the verdict, and a fallen
+  title whenever he loses.
+- He accepts an offer to share unless he's winning, or would be after his next move. A refused offer
+  takes no turn.
+- A title that stands at a ruling is spent, and leaves the history. Agreeing to share spends none.
+- Reports fade after six days, or once nothing that they answer is left. New ones arrive each night,
+  and the list is numbered afresh. A conceded report keeps its place until it fades, though each troop
+  always has two titles that it may use.
+- After a ruling, the sloth says who would eat if both troops told all that they haven't conceded.
+- There's no last morning. The game ends at `quit` or the end of input, with exit code 0.
+- A file that isn't a saved game, or whose seed differs from `--seed`, is left alone (exit code 2).
+  If the file can't be read or saved, or another sitting has changed it, the game stops (exit code 1).

@@ -103,3 +103,24 @@ test "whatever fails, a concession is saved whole or not at all" with scenarios 
     check_all_or_nothing("game", input: "concede b\n", reads: ["game"])
   })
 }
+
+test "the README's example" with scenarios {
+  with_game(() => {
+    expect run_command("--seed 4", input: "attack A with 6\n").stdout.contains("""
+      Howler:  HOO-HOO-HOOO! The tree is ours! On Friday we made the first visit to
+               the tree. The coati glimpsed it.
+               [A is his title to the tree.]
+      Sloth:   Only his A stands. As things are, the tree is theirs.
+      -- You have 4 breaths, and he has 3. Claim, attack, concede, share or rest.
+      You:     The coati, of all creatures! On Friday the coati slept from dawn to
+               dusk. The iguana heard of it.
+               [B attacks the witness of his A. His A is knocked down.]
+      Howler:  You thought A was down? Who believes the iguana? On Friday the iguana
+               slept from dawn to dusk. The macaw glimpsed it.
+               [C attacks the witness of your B. Your B is knocked down. His A is
+               rescued.]
+      Sloth:   His A and his C stand. As things are, the tree is theirs.
+      -- You have 3 breaths, and he has 2. Claim, attack, concede, share or rest.
+      """)
+  })
+}
