@@ -81,12 +81,30 @@ pub fn Debate.is_unused(self, report: Report) -> Bool {
 }
 
 // Returns each claim's status, in the order of `claims`.
-pub fn Debate.statuses(self) -> List<Status> { judge(@reports()) }
+pub fn Debate.statuses(self) -> List<Status> {
+  claim standing.is_fair(history.attacks_among(@reports()), result)
+
+  judge(@reports())
+}
 
 // Returns each claim's fate, in the order of `claims`.
 pub fn Debate.fates(self) -> List<Fate> {
+  claim result.map(fate => status_of(fate)) == @statuses()
+  claim standing.is_fair(history.attacks_among(@reports()), result.map(fate => status_of(fate)))
+  claim every at, made in @claims {
+    (result[at] == :rescued) == (status_of(result[at]) == :stands and made.has_fallen)
+  }
+
   statuses = @statuses()
   List.filled_by(@claims.size, at => fate_of(statuses[at], @claims[at].has_fallen))
+}
+
+spec fn status_of(fate: Fate) -> Status {
+  match fate {
+    :stands | :rescued => :stands
+    :knocked_down => :knocked_down
+    :undecided => :undecided
+  }
 }
 
 table fate_of(status: Status, has_fallen: Bool) -> Fate {
@@ -109,6 +127,8 @@ pub fn judge(reports: [Report]) -> List<Status> {
       reports[from].attacks(reports[target]) and result[from] == :stands
     }
   }
+
+  claim standing.is_fair(history.attacks_among(reports), result)
 
   history.attacks_among(reports).judge()
 }

@@ -25,6 +25,46 @@ pub spec fn agrees(statuses: [Status], other: [Status]) -> Bool {
     and every at in 0..statuses.size { statuses[at] == :undecided or statuses[at] == other[at] }
 }
 
+// Whether each of these claims is attacked by one of them, as in one circle or several.
+pub spec fn go_round(attacks: Attacks, members: [Bool]) -> Bool {
+  members.size == attacks.rows.size and every target in 0..members.size {
+    if members[target] {
+      any from in 0..members.size { members[from] and attacks.rows[from][target] }
+    }
+  }
+}
+
+// Whether a standing claim that isn't one of these attacks one of them.
+pub spec fn is_broken_into(attacks: Attacks, members: [Bool], statuses: [Status]) -> Bool {
+  members.size == attacks.rows.size
+    and statuses.size == members.size
+    and any from in 0..members.size {
+      not members[from]
+        and statuses[from] == :stands
+        and any target in 0..members.size { members[target] and attacks.rows[from][target] }
+    }
+}
+
+// Whether claims that go round in a circle are all undecided, unless a standing claim breaks in.
+pub spec fn leaves_circles_undecided(attacks: Attacks, statuses: [Status]) -> Bool {
+  statuses.size == attacks.rows.size and every members: [Bool] {
+    if go_round(attacks, members) and not is_broken_into(attacks, members, statuses) {
+      every at in 0..members.size {
+        if members[at] { statuses[at] == :undecided }
+      }
+    }
+  }
+}
+
+// All that's promised of a judgment, for the functions that pass one on.
+pub spec fn is_fair(attacks: Attacks, statuses: [Status]) -> Bool {
+  obeys_rule(attacks, statuses)
+    and leaves_circles_undecided(attacks, statuses)
+    and every other: [Status] {
+      if obeys_rule(attacks, other) { agrees(statuses, other) }
+    }
+}
+
 // Returns what follows for one claim from the statuses that are known so far.
 fn Attacks.status_of(self, target: Int, known: [Status]) -> Status {
   require known.size == @rows.size, 0 <= target < known.size
@@ -68,6 +108,7 @@ pub fn Attacks.judge(self) -> List<Status> {
     if obeys_rule(self, other) { agrees(result, other) }
   }
 
+  claim leaves_circles_undecided(self, result)
   claim terminates
 
   var statuses = List.filled(@rows.size, Status.undecided)
@@ -91,6 +132,7 @@ pub fn Attacks.judge(self) -> List<Status> {
       if obeys_rule(self, other) { agrees(statuses, other) }
     }
 
+    invariant leaves_circles_undecided(self, statuses)
     decreases statuses.count(status => status == :undecided)
 
     target = @next_to_decide(statuses) else return statuses

@@ -44,17 +44,47 @@ fn can_defend(target: Int, pairs: [(Int, Int)], used: List<Int>) -> Bool {
   })
 }
 
+// Returns the attacks among three claims that these nine bits choose.
+fn pairs_of(bits: Int) -> List<(Int, Int)> {
+  var pairs = List<(Int, Int)>()
+  for bit in 0..9 {
+    if ((bits >> bit) & 1) == 1 { pairs.push((bit / 3, bit % 3)) }
+  }
+
+  pairs
+}
+
 test "every dispute of three claims is judged as the spec's words say" {
   for bits in 0..512 {
-    var pairs = List<(Int, Int)>()
-    for bit in 0..9 {
-      if ((bits >> bit) & 1) == 1 { pairs.push((bit / 3, bit % 3)) }
-    }
-
+    pairs = pairs_of(bits)
     for at, status in graph(3, pairs).judge() {
       expect (status == :stands) == can_defend(at, pairs, [])
       expect (status == :knocked_down)
         == pairs.any(((from, to)) => to == at and can_defend(from, pairs, []))
     }
+  }
+}
+
+// Whether a chain of at most this many attacks leads from one claim to the other.
+fn leads_to(start: Int, end: Int, pairs: [(Int, Int)], steps: Int) -> Bool {
+  steps > 0 and pairs.any(((from, to)) => {
+    from == start and (to == end or leads_to(to, end, pairs, steps - 1))
+  })
+}
+
+test "a circle is the undecided claims that lead to a claim and back from it" {
+  for bits in 0..512 {
+    attacks = graph(3, pairs_of(bits))
+    statuses = attacks.judge()
+    open = pairs_of(bits)
+      .filter(((from, to)) => { statuses[from] == :undecided and statuses[to] == :undecided })
+
+    for at in 0..3 {
+      expect attacks.circle_of(at)
+        == [0, 1, 2].filter(other => leads_to(at, other, open, 3) and leads_to(other, at, open, 3))
+    }
+
+    // The sloth says that any other undecided claim hangs on a circle, so there has to be one.
+    expect statuses.has(:undecided) == [0, 1, 2].any(at => not attacks.circle_of(at).is_empty())
   }
 }
