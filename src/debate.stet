@@ -52,6 +52,19 @@ pub type Debate {
 
 pub Debate is Json
 
+// Whether the report's troop has given up its event, on any morning and by any witness.
+pub spec fn is_conceded(court: Debate, report: Report) -> Bool {
+  any concession in court.concessions {
+    concession.troop == report.troop and concession.event == report.event
+  }
+}
+
+// Whether all that had been conceded before is still on record, and no claim now rests on it.
+pub spec fn honors_concessions(before: Debate, now: Debate) -> Bool {
+  (every concession in before.concessions { now.concessions.has(concession) })
+    and every made in now.claims { not is_conceded(before, made.report) }
+}
+
 pub fn Debate.new() -> Debate { Debate {} }
 
 pub fn Debate.morning(self) -> Int { @earlier.size + 1 }

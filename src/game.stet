@@ -15,6 +15,8 @@ pub type Game {
   known: List<Report> = [],     // Both troops' reports, which stay the same all morning.
   memories: List<Memory> = [],  // Oldest first.
 }
+  // A concession binds its troop through every move, and from one morning to the next.
+  claim every method { debate.honors_concessions(old @court, @court) }
 
 pub Game is Json { is_saved = true }
 
@@ -71,6 +73,17 @@ pub fn Game.verdict_if_all_told(self) -> Verdict {
 // Takes the player's action, and the howler's reply to it.
 pub fn Game.play(edit self, action: Action) -> List<Happening> {
   claim if fails { self == old self }
+
+  // A concession that's announced is recorded, and neither troop says what it had conceded.
+  claim if succeeds {
+    every happening in result {
+      match happening {
+        :conceded(made, _) => debate.is_conceded(@court, made.report)
+        :claimed(made, _, _) => not debate.is_conceded(old @court, made.report)
+        :dawn | :howler_silent | :truce_offered(_) | :ruled(_) => true
+      }
+    }
+  }
 
   match action {
     :tell(number, target) => {

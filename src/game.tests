@@ -109,6 +109,7 @@ test "whole games keep the rules, as a listener would judge them" (seed: Int) {
 
     for happening in happenings { listener.hear(happening) }
     expect game.court.fates() == listener.fates()
+    expect game.court.concessions.map(one => (one.troop, one.event)) == listener.conceded
     expect game.is_sound()
   }
 }

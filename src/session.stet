@@ -50,6 +50,9 @@ const help = """
 
 // Returns what to print, or none if the player is leaving.
 pub fn respond(edit current: Game, line: Str) -> Text? {
+  // Whatever the player types, nobody gets a concession back.
+  claim debate.honors_concessions(old current.court, current.court)
+
   if line.is_blank() { return prompt(current) }
   reply = {
     try obey(edit current, command.parse(line))
