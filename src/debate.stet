@@ -49,6 +49,10 @@ pub type Debate {
   claim every method {
     every concession in old @concessions { @concessions.has(concession) }
   }
+  // Neither troop keeps up more claims than it has the breath for.
+  claim every method {
+    if is_within_breath(old self) { is_within_breath(self) }
+  }
 
 pub Debate is Json
 
@@ -63,6 +67,36 @@ pub spec fn is_conceded(court: Debate, report: Report) -> Bool {
 pub spec fn honors_concessions(before: Debate, now: Debate) -> Bool {
   (every concession in before.concessions { now.concessions.has(concession) })
     and every made in now.claims { not is_conceded(before, made.report) }
+}
+
+pub spec fn is_said(court: Debate, report: Report) -> Bool {
+  any made in court.claims { made.report == report }
+}
+
+pub spec fn is_within_breath(court: Debate) -> Bool {
+  every troop: Troop {
+    court.claims.count(made => made.report.troop == troop) <= breaths
+  }
+}
+
+// Whether the letter names a claim of this troop's.
+pub spec fn owns(court: Debate, troop: Troop, letter: Letter) -> Bool {
+  court.claims.first_where(made => made.letter == letter) is some(made)
+    and made.report.troop == troop
+}
+
+// Whether the rules let the report be told now, as an attack on the target or as a title.
+pub spec fn may_tell(court: Debate, report: Report, target: Letter?) -> Bool {
+  court.ruling is none
+    and not is_conceded(court, report)
+    and not is_said(court, report)
+    and court.claims.count(made => made.report.troop == report.troop) < breaths
+    and match target {
+      none => report.is_title()
+      some(letter) => court.claims.first_where(made => made.letter == letter) is some(opposed)
+        and opposed.report.troop != report.troop
+        and report.attacks(opposed.report)
+    }
 }
 
 pub fn Debate.new() -> Debate { Debate {} }
@@ -188,6 +222,8 @@ pub fn Debate.verdict(self) -> Verdict { verdict_on(@reports()) }
 
 // Returns why the report can't be told now, as an attack on the target or, with none, as a title.
 pub fn Debate.refusal(self, report: Report, target: Letter?) -> Refusal? {
+  claim (result is none) == may_tell(self, report, target)
+
   if @ruling is not none { return :morning_over }
   if @concession_of(report) is some(concession) { return :conceded(concession) }
   if @claims.first_where(made => made.report == report) is some(made) {
@@ -215,6 +251,7 @@ fn Debate.misfit(self, report: Report, target: Letter?) -> Refusal? {
 pub fn Debate.make_claim(edit self, report: Report, target: Letter?) {
   claim fails == ((old self).refusal(report, target) is not none)
   claim if fails { self == old self }
+  claim if succeeds { @reports() == (old self).reports() + [report] }
 
   if @refusal(report, target) is some(refusal) { fail refusal }
   letter = @next_letter()
@@ -241,11 +278,21 @@ pub fn Debate.is_sound(self) -> Bool {
 
 // Withdraws one of the troop's claims for good, which gives the troop its breath back.
 pub fn Debate.concede(edit self, troop: Troop, letter: Letter) -> Claim {
+  claim succeeds == ((old @ruling) is none and owns(old self, troop, letter))
   claim if fails { self == old self }
   claim if succeeds {
     result.letter == letter
       and (old @claims).has(result)
       and @concessions.has(Concession { troop, event: result.report.event, morning: @morning() })
+  }
+
+  // Only what rests on the conceded event is withdrawn.
+  claim if succeeds {
+    every report: Report {
+      is_said(self, report)
+        == (is_said(old self, report)
+          and (report.troop != troop or report.event != result.report.event))
+    }
   }
 
   if @ruling is not none { fail Refusal.morning_over }
@@ -262,6 +309,17 @@ pub fn Debate.concede(edit self, troop: Troop, letter: Letter) -> Claim {
 fn marking_fallen(take claims: List<Claim>) -> List<Claim> {
   claim result.size == (old claims).size
   claim every at in 0..result.size { result[at].report == (old claims)[at].report }
+  claim every troop: Troop {
+    result.count(made => made.report.troop == troop)
+      == (old claims).count(made => made.report.troop == troop)
+  }
+
+  claim every at in 0..result.size {
+    result[at].letter == (old claims)[at].letter
+      and result[at].has_fallen
+        == ((old claims)[at].has_fallen
+          or judge((old claims).map(made => made.report))[at] == :knocked_down)
+  }
 
   statuses = judge(claims.map(made => made.report))
   for at in 0..claims.size {

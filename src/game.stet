@@ -17,6 +17,10 @@ pub type Game {
 }
   // A concession binds its troop through every move, and from one morning to the next.
   claim every method { debate.honors_concessions(old @court, @court) }
+  // The howler has no more breath than the player.
+  claim every method {
+    if debate.is_within_breath(old @court) { debate.is_within_breath(@court) }
+  }
 
 pub Game is Json { is_saved = true }
 
@@ -70,9 +74,29 @@ pub fn Game.verdict_if_all_told(self) -> Verdict {
   debate.verdict_on(@known.filter(report => @court.concession_of(report) is none))
 }
 
+pub spec fn is_allowed(game: Game, action: Action) -> Bool {
+  match action {
+    :tell(number, target) => 1 <= number <= game.reports_of(:capuchins).size
+      and debate.may_tell(game.court, game.reports_of(:capuchins)[number - 1], target)
+    :concede(letter) => game.court.ruling is none and debate.owns(game.court, :capuchins, letter)
+    :rest | :offer_truce => game.court.ruling is none
+    :next_morning => game.court.ruling is not none
+  }
+}
+
 // Takes the player's action, and the howler's reply to it.
 pub fn Game.play(edit self, action: Action) -> List<Happening> {
+  claim succeeds == is_allowed(old self, action)
   claim if fails { self == old self }
+
+  // A troop is only given the tree on what stands, and the ruling that's announced is the one kept.
+  claim if succeeds and @court.ruling is some(ruling) {
+    if @court.is_truce and action == :offer_truce {
+      ruling == :sharing
+    } else {
+      action == :rest and ruling == @court.verdict() and result.has(:ruled(ruling))
+    }
+  }
 
   // A concession that's announced is recorded, and neither troop says what it had conceded.
   claim if succeeds {

@@ -53,6 +53,10 @@ pub fn respond(edit current: Game, line: Str) -> Text? {
   // Whatever the player types, nobody gets a concession back.
   claim debate.honors_concessions(old current.court, current.court)
 
+  // Only a move that's allowed changes the game, so a refusal or a slip of the hand costs nothing.
+  claim current == old current
+    or (command.parse(line) returns :act(action) and game.is_allowed(old current, action))
+
   if line.is_blank() { return prompt(current) }
   reply = {
     try obey(edit current, command.parse(line))
