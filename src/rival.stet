@@ -25,8 +25,16 @@ table footing(status: Status) -> Int {
 
 // How well a dispute is going for him. The verdict comes first, then titles, then the other claims.
 fn worth(reports: [Report]) -> Int {
+  // In a dispute that both have the breath for, the claims can't outweigh the verdict.
+  claim if reports.size <= 2 * debate.breaths {
+    -500 < result - 1000 * worth_of_verdict(debate.verdict_on(reports)) < 500
+  }
+
   var total = 1000 * worth_of_verdict(debate.verdict_on(reports))
+  spec start = total
   for at, status in debate.judge(reports) {
+    invariant -40 * at <= total - start <= 40 * at
+
     points = footing(status) * if reports[at].is_title() { 20 } else { 1 }
     total += if reports[at].troop == :howlers { points } else { -points }
   }
@@ -40,8 +48,33 @@ fn is_support(report: Report, said: [Report]) -> Bool {
     and (report.is_title() or said.any(other => other.troop == :howlers and report.attacks(other)))
 }
 
+// Whether the report attacks the support at this position and lowers it, and leaves him better off.
+// It's only for claims, which check `answers` against it.
+fn works(court: Debate, report: Report, at: Int) -> Bool {
+  said = court.reports()
+  extended = court.reports_with(report)
+  0 <= at < court.claims.size
+    and report.attacks(court.claims[at].report)
+    and is_support(court.claims[at].report, said)
+    and footing(debate.judge(extended)[at]) < footing(debate.judge(said)[at])
+    and worth(extended) > worth(said)
+}
+
 // Returns each way that these reports could shake a support without leaving him worse off.
 fn answers(court: Debate, sayable: [Report]) -> List<Answer> {
+  claim every answer in result {
+    sayable.has(answer.report)
+      and any at, made in court.claims { made == answer.target and works(court, answer.report, at) }
+  }
+
+  claim every report in sayable {
+    every at, made in court.claims {
+      if works(court, report, at) {
+        any answer in result { answer.target == made }
+      }
+    }
+  }
+
   said = court.reports()
   before = debate.judge(said)
   worth_before = worth(said)
@@ -78,6 +111,12 @@ fn to_weakest(found: [Answer]) -> Answer? {
 // Returns the title that would do him most good, if any would. He prefers one that he hasn't seen
 // knocked down before, and then the firmest.
 fn best_title(court: Debate, sayable: [Report], fell_before: [Event]) -> Report? {
+  claim if result is some(title) {
+    sayable.has(title)
+      and title.is_title()
+      and worth(court.reports_with(title)) > worth(court.reports())
+  }
+
   worth_before = worth(court.reports())
   helpful =
     sayable.filter(report => report.is_title() and worth(court.reports_with(report)) > worth_before)
@@ -86,8 +125,17 @@ fn best_title(court: Debate, sayable: [Report], fell_before: [Event]) -> Report?
   })
 }
 
+// It's only for claims.
+fn is_his_fallen(court: Debate, at: Int) -> Bool {
+  court.claims[at].report.troop == :howlers and court.statuses()[at] == :knocked_down
+}
+
 // Returns the claim that he would miss least: one that's knocked down, a title last of all.
 fn easiest_concession(court: Debate) -> Letter? {
+  claim if result is some(letter) {
+    any at, made in court.claims { made.letter == letter and is_his_fallen(court, at) }
+  }
+
   var fallen = List<Claim>()
   for at, status in court.statuses() {
     made = court.claims[at]
@@ -100,6 +148,28 @@ fn easiest_concession(court: Debate) -> Letter? {
 // Returns his best move while he has the breath for it. He only adds a title if he has no answer,
 // and isn't winning.
 fn best_move(court: Debate, known: [Report], fell_before: [Event]) -> Move? {
+  claim every report in known {
+    every at, made in court.claims {
+      if court.is_unused(report) and works(court, report, at) {
+        result is some(move)
+          and move.target is some(target)
+          and Int(target.report.evidence) <= Int(made.report.evidence)
+      }
+    }
+  }
+
+  claim if result is some(move) and move.target is some(target) {
+    any at, made in court.claims { made == target and works(court, move.report, at) }
+  }
+
+  claim if result is some(move) {
+    move.concession is none
+      and known.has(move.report)
+      and court.is_unused(move.report)
+      and (move.target is not none or move.report.is_title())
+      and worth(court.reports_with(move.report)) > worth(court.reports())
+  }
+
   sayable = known.filter(report => court.is_unused(report))
   if to_weakest(answers(court, sayable)) is some(answer) {
     return Move { report: answer.report, target: answer.target, concession: none }
@@ -109,14 +179,70 @@ fn best_move(court: Debate, known: [Report], fell_before: [Event]) -> Move? {
   Move { report: try best_title(court, sayable, fell_before), target: none, concession: none }
 }
 
+// Returns the debate as it would be after his concession, if he makes one.
+pub fn conceding(court: Debate, concession: Letter?) -> Debate {
+  var trial = copy court
+  if concession is some(letter) {
+    _ = trial.concede(:howlers, letter) catch _ { panic("he may concede a claim of his own") }
+  }
+
+  trial
+}
+
 // Returns his next move, or none if he has nothing useful to say. `known` is his own reports.
 pub fn choose(court: Debate, known: [Report], fell_before: [Event]) -> Move? {
+  // While he has breath, he's never silent if he has an answer that works.
+  claim if result is none and court.breath_of(:howlers) > 0 {
+    every report in known {
+      every at in 0..court.claims.size {
+        not (court.is_unused(report) and works(court, report, at))
+      }
+    }
+  }
+
+  // He passes over no weaker support that he could answer, even when he concedes to get the breath.
+  claim if result is some(move) and conceding(court, move.concession) returns now {
+    every report in known {
+      every at, made in now.claims {
+        if now.is_unused(report) and works(now, report, at) {
+          move.target is some(target) and Int(target.report.evidence) <= Int(made.report.evidence)
+        }
+      }
+    }
+  }
+
+  // What he says is an answer that works, or else a title.
+  claim if result is some(move) and conceding(court, move.concession) returns now {
+    known.has(move.report) and now.is_unused(move.report) and match move.target {
+      none => move.report.is_title()
+      some(target) => any at, made in now.claims { made == target and works(now, move.report, at) }
+    }
+  }
+
+  // He only concedes a fallen claim, when he's out of breath.
+  claim if result is some(move) {
+    match move.concession {
+      none => court.breath_of(:howlers) > 0
+      some(letter) => court.breath_of(:howlers) <= 0
+        and any at, made in court.claims { made.letter == letter and is_his_fallen(court, at) }
+    }
+  }
+
+  // No move of his makes the verdict worse for him, and one that costs a concession makes it
+  // better.
+  claim if result is some(move)
+      and debate.is_within_breath(court)
+      and conceding(court, move.concession) returns now {
+    gain = worth_of_verdict(debate.verdict_on(now.reports_with(move.report)))
+      - worth_of_verdict(court.verdict())
+    gain >= if move.concession is none { 0 } else { 1 }
+  }
+
   if court.breath_of(:howlers) > 0 { return best_move(court, known, fell_before) }
 
   // He's too proud to concede anything unless that would change the verdict.
   letter = try easiest_concession(court)
-  var trial = copy court
-  _ = trial.concede(:howlers, letter) catch _ { panic("he may concede a claim of his own") }
+  trial = conceding(court, letter)
   move = try best_move(trial, known, fell_before)
   after = debate.verdict_on(trial.reports_with(move.report))
   if worth_of_verdict(after) <= worth_of_verdict(court.verdict()) { return none }
@@ -133,6 +259,15 @@ pub fn accepts_truce(court: Debate, next_move: Move?) -> Bool {
 
 // Returns the title that he gives up for good when he has lost the morning.
 pub fn parting_concession(court: Debate) -> Letter? {
+  claim (result is not none)
+    == (court.verdict() == :won(:capuchins)
+      and any at, made in court.claims { made.report.is_title() and is_his_fallen(court, at) })
+  claim if result is some(letter) {
+    any at, made in court.claims {
+      made.letter == letter and made.report.is_title() and is_his_fallen(court, at)
+    }
+  }
+
   if court.verdict() != :won(:capuchins) { return none }
   for at, status in court.statuses() {
     made = court.claims[at]
