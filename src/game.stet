@@ -84,6 +84,39 @@ pub spec fn is_allowed(game: Game, action: Action) -> Bool {
   }
 }
 
+// Whether each concession that's announced is recorded, and neither troop says what it had
+// conceded.
+spec fn heed_concessions(happenings: [Happening], before: Debate, now: Debate) -> Bool {
+  every happening in happenings {
+    match happening {
+      :conceded(made, _) => debate.is_conceded(now, made.report)
+      :claimed(made, _, _) => not debate.is_conceded(before, made.report)
+      :dawn | :howler_silent | :truce_offered(_) | :ruled(_) => true
+    }
+  }
+}
+
+spec fn is_used(court: Debate, report: Report) -> Bool {
+  debate.is_said(court, report) or debate.is_conceded(court, report)
+}
+
+spec fn unused_count(court: Debate, reports: [Report]) -> Int {
+  reports.count(report => not is_used(court, report))
+}
+
+proof fn fewer_unused(before: Debate, now: Debate, reports: [Report]) {
+  require every report in reports {
+    if is_used(before, report) { is_used(now, report) }
+  }
+
+  claim unused_count(now, reports) <= unused_count(before, reports)
+  claim if any report in reports { is_used(now, report) and not is_used(before, report) } {
+    unused_count(now, reports) < unused_count(before, reports)
+  }
+
+  if reports.size > 0 { fewer_unused(before, now, reports[..reports.size - 1]) }
+}
+
 // Takes the player's action, and the howler's reply to it.
 pub fn Game.play(edit self, action: Action) -> List<Happening> {
   claim succeeds == is_allowed(old self, action)
@@ -98,16 +131,12 @@ pub fn Game.play(edit self, action: Action) -> List<Happening> {
     }
   }
 
-  // A concession that's announced is recorded, and neither troop says what it had conceded.
-  claim if succeeds {
-    every happening in result {
-      match happening {
-        :conceded(made, _) => debate.is_conceded(@court, made.report)
-        :claimed(made, _, _) => not debate.is_conceded(old @court, made.report)
-        :dawn | :howler_silent | :truce_offered(_) | :ruled(_) => true
-      }
-    }
+  // A rest that doesn't end the morning costs him a report, so resting ends it sooner or later.
+  claim if succeeds and action == :rest and @court.ruling is none {
+    @known == old @known and unused_count(@court, @known) < unused_count(old @court, @known)
   }
+
+  claim if succeeds { heed_concessions(result, old @court, @court) }
 
   match action {
     :tell(number, target) => {
@@ -139,6 +168,13 @@ pub fn Game.play(edit self, action: Action) -> List<Happening> {
 }
 
 fn tell(edit court: Debate, report: Report, target: Letter?) -> Happening {
+  claim if succeeds {
+    result is :claimed(made, _, _)
+      and made.report == report
+      and debate.is_said(court, report)
+      and not debate.is_conceded(old court, report)
+  }
+
   before = fates_by_letter(court)
   opposed: Claim? = court.claims.first_where(other => other.letter == target)
   court.make_claim(report, target)
@@ -176,6 +212,24 @@ fn Game.howlers_move(self) -> rival.Move? {
 
 // Returns none if he has nothing to say.
 fn Game.howlers_turn(edit self) -> List<Happening>? {
+  claim (result is none) == ((old self).howlers_move() is none)
+
+  // He makes the move that he chose, and only if the player would have been allowed it.
+  claim if result is some(happenings) and (old self).howlers_move() is some(move) {
+    now = rival.conceding(old @court, move.concession)
+    debate.may_tell(now, move.report, move.target?.letter)
+      and @court.reports() == now.reports_with(move.report)
+      and happenings.last() is some(:claimed(made, target, _))
+      and made.report == move.report
+      and target?.letter == move.target?.letter
+  }
+
+  claim if result is some(happenings) { heed_concessions(happenings, old @court, @court) }
+  claim @known == old @known
+  claim if result is not none {
+    unused_count(@court, @known) < unused_count(old @court, @known)
+  }
+
   move = try @howlers_move()
   var happenings = List<Happening>()
   {
@@ -185,10 +239,23 @@ fn Game.howlers_turn(edit self) -> List<Happening>? {
     panic("the howler only chooses moves that the rules allow")
   }
 
+  prove @known.has(move.report)
+  prove not is_used(old @court, move.report)
+  prove is_used(@court, move.report)
+  proof fewer_unused(old @court, @court, @known)
   happenings
 }
 
 fn Game.close(edit self) -> List<Happening> {
+  // If he has lost, and a title of his is knocked down, he concedes it.
+  claim if rival.parting_concession(old @court) is some(letter) {
+    result.first() is some(:conceded(made, _))
+      and made.letter == letter
+      and debate.is_conceded(@court, made.report)
+  } else {
+    @court.concessions == old @court.concessions
+  }
+
   var happenings = List<Happening>()
   if rival.parting_concession(@court) is some(letter) {
     conceded = concede(edit @court, :howlers, letter) catch _ { panic("the claim is his own") }
