@@ -1,5 +1,6 @@
 import random
 import ./history { Event }
+import ./plain
 import ./samples { ours, theirs }
 
 // Returns each claim that the player could make now.
@@ -36,22 +37,10 @@ type Listener {
   fell: List<Letter> = [],
 }
 
-// Grows the standing claims from nothing, adding each that they defend against every attack.
-fn standing_among(said: [Report]) -> List<Report> {
-  var standing = List<Report>()
-  for _ in said {
-    standing = said.filter(report => said.all(attacker => {
-      not attacker.attacks(report) or standing.any(defender => defender.attacks(attacker))
-    }))
-  }
-
-  standing
-}
-
 fn Listener.reports(self) -> List<Report> { @said.map(made => made.report) }
 
 fn Listener.fates(self) -> List<Fate> {
-  standing = standing_among(@reports())
+  standing = plain.standing_among(@reports())
   @said.map(made => {
     if standing.any(report => report.attacks(made.report)) { return Fate.knocked_down }
     if not standing.has(made.report) { return Fate.undecided }
@@ -83,9 +72,8 @@ fn Listener.hear(edit self, happening: Happening) {
     }
     :howler_silent | :truce_offered(_) => {}
     :ruled(verdict) => {
-      titles = standing_among(@reports()).filter(report => report.is_title())
-      holders = Set.of(titles.map(title => title.troop)).keys()
-      expect verdict == if holders.size == 1 { Verdict.won(holders[0]) } else { :sharing }
+      expect verdict == plain.verdict(@reports())
+      titles = plain.standing_among(@reports()).filter(report => report.is_title())
       @paid.append(titles.map(title => title.event))
     }
   }
@@ -176,24 +164,10 @@ test "an attack's target isn't reported as having fallen before the attack" {
   expect game.play(:tell(2, 0))[0] is :claimed(_, some(target), _) and not target.has_fallen
 }
 
-// 2 for a claim that stands, 0 for one that's knocked down and otherwise 1.
-fn heights(said: [Report]) -> List<Int> {
-  standing = standing_among(said)
-  said.map(report => {
-    if standing.has(report) {
-      2
-    } else if standing.any(other => other.attacks(report)) {
-      0
-    } else {
-      1
-    }
-  })
-}
-
 // Returns the player's supports that this report would shake, if it would cost the howler nothing.
 fn safely_shaken(said: List<Report>, answer: Report) -> List<Report> {
-  before = heights(said)
-  after = heights(said + [answer])
+  before = plain.heights(said)
+  after = plain.heights(said + [answer])
   var shaken = List<Report>()
   for at, report in said {
     gain = after[at] - before[at]
