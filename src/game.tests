@@ -1,105 +1,43 @@
 import random
-import ./history { Event }
+import ./listener { Listener, any_action, open_moves }
 import ./plain
 import ./samples { ours, theirs }
 
-// Returns each claim that the player could make now.
-fn Game.open_moves(self) -> List<Action> {
-  var moves = List<Action>()
-  for at, report in @reports_of(:capuchins) {
-    if @court.refusal(report, none) is none { moves.push(:tell(at + 1, none)) }
-    for made in @court.claims {
-      if @court.refusal(report, made.letter) is none { moves.push(:tell(at + 1, made.letter)) }
-    }
-  }
-
-  moves
-}
-
-// Mostly returns an action that's allowed, so that a game gets somewhere.
-fn Game.any_action(self, edit rng: random.Rng) -> Action {
-  roll = rng.below(11)
-  if roll == 0 {
-    return :tell(rng.between(-1, 15), Letter.of(rng.between(-1, 8)))
-  }
-
-  if roll <= 2 { return :concede(rng.below(8)) }
-  if @court.ruling is not none { return :next_morning }
-  if roll == 4 { return :offer_truce }
-  if roll == 3 { :rest } else { rng.choice(@open_moves()) else :rest }
-}
-
-// Follows a game by what's said aloud, as a listener who knows only the spec would.
-type Listener {
-  said: List<Claim> = [],
-  conceded: List<(Troop, Event)> = [],
-  paid: List<Event> = [],
-  fell: List<Letter> = [],
-}
-
-fn Listener.reports(self) -> List<Report> { @said.map(made => made.report) }
-
-fn Listener.fates(self) -> List<Fate> {
-  standing = plain.standing_among(@reports())
-  @said.map(made => {
-    if standing.any(report => report.attacks(made.report)) { return Fate.knocked_down }
-    if not standing.has(made.report) { return Fate.undecided }
-    if @fell.has(made.letter) { Fate.rescued } else { Fate.stands }
-  })
-}
-
-fn Listener.hear(edit self, happening: Happening) {
-  match happening {
-    :dawn => {
-      @said.clear()
-      @fell.clear()
-    }
-    :claimed(made, target, _) => {
-      report = made.report
-      expect not @conceded.has((report.troop, report.event)) and not @paid.has(report.event)
-      expect if target is some(opposed) {
-        report.attacks(opposed.report) and opposed.report.troop != report.troop
-      } else {
-        report.is_title()
-      }
-
-      @said.push(made)
-      expect @reports().count(other => other.troop == report.troop) <= 4
-    }
-    :conceded(made, _) => {
-      @conceded.push((made.report.troop, made.report.event))
-      @said.retain(other => other.letter != made.letter)
-    }
-    :howler_silent | :truce_offered(_) => {}
-    :ruled(verdict) => {
-      expect verdict == plain.verdict(@reports())
-      titles = plain.standing_among(@reports()).filter(report => report.is_title())
-      @paid.append(titles.map(title => title.event))
-    }
-  }
-
-  for at, fate in @fates() {
-    if fate == :knocked_down { @fell.push(@said[at].letter) }
-  }
-}
-
-test "whole games keep the rules, as a listener would judge them" (seed: Int) {
-  var rng = random.new(seed), listener = Listener {}
+// Plays a game at random, with a listener who checks each move.
+fn listen_to_game(seed: Int, actions: Int) -> Listener {
+  var rng = random.new(seed), heard = Listener {}
   (started, opening) = start(seed)
   var game = started
-  for happening in opening { listener.hear(happening) }
-  for _ in 0..60 {
+  heard.follow(opening, game.reports_of(:howlers))
+  for _ in 0..actions {
     before = copy game
-    happenings = game.play(game.any_action(edit rng)) catch _ {
+    happenings = game.play(any_action(game, edit rng)) catch _ {
       expect game == before
       continue
     }
 
-    for happening in happenings { listener.hear(happening) }
-    expect game.court.fates() == listener.fates()
-    expect game.court.concessions.map(one => (one.troop, one.event)) == listener.conceded
+    heard.follow(happenings, game.reports_of(:howlers))
+    expect game.court.fates() == heard.fates()
+    expect game.court.concessions.map(one => (one.troop, one.event)) == heard.conceded
     expect game.is_sound()
+    if game.court.ruling is not none { continue }
+    for report in game.known {
+      expect game.memory_of(report) == heard.memories.last_where(one => one.report == report)
+    }
   }
+
+  heard
+}
+
+test "whole games keep the rules, as a listener would judge them" (seed: Int) {
+  _ = listen_to_game(seed, 60)
+}
+
+test "so do long games, in which he concedes both for breath and in parting" {
+  games = List.filled_by(24, seed => listen_to_game(seed, 400))
+  for_breath = games.sum(heard => heard.replies.count(reply => reply.conceded is not none))
+  in_all = games.sum(heard => heard.conceded.count(((troop, _)) => troop == :howlers))
+  expect for_breath >= 5 and in_all - for_breath >= 5
 }
 
 test "the howler opens every morning with a title, and a silent player loses it" (seed: Int) {
@@ -115,7 +53,7 @@ test "the howler opens every morning with a title, and a silent player loses it"
 
 test "resting always ends the morning, since each reply uses up one of his reports" (seed: Int) {
   var game = start(seed).0, rng = random.new(seed)
-  while rng.choice(game.open_moves()) is some(move) { _ = game.play(move) }
+  while rng.choice(open_moves(game)) is some(move) { _ = game.play(move) }
   for _ in 0..=game.reports_of(:howlers).size {
     if game.court.ruling is none { _ = game.play(:rest) }
   }
@@ -148,6 +86,25 @@ test "a ruling spends the titles that stand, and a truce doesn't" {
   expect game.play(:offer_truce) fails debate.Refusal.morning_over
   _ = game.play(:next_morning)
   expect titles.all(title => game.known.has(title) == is_kept) and not game.court.is_truce
+}
+
+test "when he loses, he concedes a fallen title for good" {
+  var game = level_game()
+  title = copy game.court.claims[0]
+  game.known.push(ours(:repaid(:howlers), :coati))
+  _ = game.play(:tell(2, 0))
+  expect game.play(:rest) is [:conceded(made, _), :ruled(:won(:capuchins))] and made.letter == 0
+  _ = game.play(:next_morning)
+  expect game.court.refusal(title.report, none) is some(:conceded(_))
+}
+
+test "he opens with his firmest title, unless it was knocked down on an earlier morning" {
+  firmest = theirs(:promise(:howlers), :iguana, :saw)
+  other = theirs(:favor(:howlers), :toucan)
+  fate = each(Fate.all)
+  memories = [Memory { report: firmest, morning: 0, fate, is_spent: false }]
+  game = Game { seed: 1, court: Debate.new(), known: [firmest, other], memories }
+  expect game.howlers_move()?.report == if fate == :knocked_down { other } else { firmest }
 }
 
 test "hindsight counts what nobody said, and not what was conceded" {
@@ -183,7 +140,7 @@ fn safely_shaken(said: List<Report>, answer: Report) -> List<Report> {
 test "the howler never passes over a weaker support that he could safely answer" (seed: Int) {
   var game = start(seed).0, rng = random.new(seed)
   for _ in 0..3 {
-    move = rng.choice(game.open_moves()) else break
+    move = rng.choice(open_moves(game)) else break
     :tell(number, target) = move else panic("open moves are claims")
     var court = copy game.court
     court.make_claim(game.reports_of(:capuchins)[number - 1], target)
