@@ -1,0 +1,325 @@
+// Types whole games, and checks the lines that the player reads against the listener's own judging.
+// Only the scenery and the rhetoric go unchecked.
+import random
+import ./debate { Claim, Fate, Verdict }
+import ./game { Action, Game, Happening }
+import ./history { Report, Troop }
+import ./listener { Listener }
+import ./plain
+import ./prose { capitalized, letter_name, listed, weekday }
+import ./session
+
+// Expects the text to have each of these passages in turn, however its lines are broken, and to end
+// with the last.
+fn expect_passages(text: Str, passages: [Text]) {
+  var unread = text.words().list().join(" ")
+  for passage in passages {
+    expect unread.contains(passage)
+    unread = unread.cut_text(passage).1 else panic("it's there")
+  }
+
+  expect unread == ""
+}
+
+table fate_word(fate: Fate) -> Str {
+  :stands       => "standing"
+  :rescued      => "rescued"
+  :knocked_down => "knocked down"
+  :undecided    => "undecided"
+}
+
+fn whose(made: Claim) -> Text {
+  if made.report.troop == :howlers { "his" } else { "your" }
+}
+
+fn named(made: Claim) -> Text { "{whose(made)} {letter_name(made.letter)}" }
+
+fn letters(claims: [Claim]) -> Text { listed(claims.map(made => letter_name(made.letter))) }
+
+fn angle(from: Claim, target: Claim) -> Text {
+  (from.report.angle_on(target.report) else panic("it's an attack")).name
+}
+
+fn fate(heard: Listener, made: Claim) -> Fate? {
+  heard.fates()[try heard.said.find_where(other => other.letter == made.letter)]
+}
+
+fn with_fates(heard: Listener, fates: [Fate]) -> List<Claim> {
+  heard.said.filter(made => fates.any(wanted => fate(heard, made) == wanted))
+}
+
+// Returns the undecided claims that lead to this one by attacks, and that it leads back to.
+fn circle_of(heard: Listener, member: Claim) -> List<Claim> {
+  open = with_fates(heard, [:undecided])
+  var ahead = List<Claim>(), behind = List<Claim>()
+  for _ in open {
+    ahead = open.filter(to => (ahead + [member]).any(from => from.report.attacks(to.report)))
+    behind = open.filter(from => (behind + [member]).any(to => from.report.attacks(to.report)))
+  }
+
+  ahead.filter(made => behind.has(made))
+}
+
+fn effects(before: Listener, after: Listener) -> Text {
+  var text = ""
+  for now in [Fate.knocked_down, :undecided, :rescued, :stands] {
+    changed = with_fates(after, [now]).filter(made => (fate(before, made) else :stands) != now)
+    if changed.is_empty() { continue }
+    verb = if changed.size == 1 { "is" } else { "are" }
+    text.add(" {capitalized(listed(changed.map(named)))} {verb} {fate_word(now)}.")
+  }
+
+  text
+}
+
+// Returns how the howler begins an attack, which shows what he remembers.
+fn taunt(before: Listener, after: Listener, target: Claim) -> Text {
+  name = letter_name(target.letter)
+  if before.fell.has(target.letter) { return "I saw {name} fall once" }
+  if before.memories.last_where(memory => memory.report == target.report) is some(memory) {
+    words = match memory.fate {
+      :stands => "That stood on"
+      :rescued => "You had to rescue that on"
+      :knocked_down => "That again? It was knocked down on"
+      :undecided => "We went round and round that on"
+    }
+
+    return "{words} {weekday(memory.morning)}"
+  }
+
+  saved = with_fates(after, [:rescued])
+    .filter(made => made.report.troop == :howlers and fate(before, made) != :rescued)
+  if not saved.is_empty() { return "You thought {letters(saved[..1])} was down?" }
+  "{name} {["hangs by a rumor", "rests on a glimpse", "looks sturdy"][Int(target.report.evidence)]}"
+}
+
+fn brief(heard: Listener) -> Text {
+  standing = with_fates(heard, [:stands, :rescued]).map(named)
+  var text = match standing {
+    [] => "Sloth: Nothing stands."
+    [only] => "Sloth: Only {only} stands."
+    else => "Sloth: {capitalized(listed(standing))} stand."
+  }
+
+  open = with_fates(heard, [:undecided])
+  for made in open.filter(made => circle_of(heard, made).first() == made) {
+    text.add(" {letters(circle_of(heard, made))} merely circle, and are undecided.")
+  }
+
+  waiting = open.filter(made => circle_of(heard, made).is_empty())
+  if not waiting.is_empty() { text.add(" That leaves {letters(waiting)} undecided too.") }
+  text + match plain.verdict(heard.reports()) {
+    :won(:capuchins) => " As things are, the tree is yours."
+    :won(:howlers) => " As things are, the tree is theirs."
+    :sharing => " As things are, you would share."
+  }
+}
+
+fn attackers(heard: Listener, target: Claim, fates: [Fate]) -> List<Claim> {
+  with_fates(heard, fates).filter(from => from.report.attacks(target.report))
+}
+
+fn hits(heard: Listener, target: Claim, fates: [Fate]) -> Text {
+  listed(attackers(heard, target, fates)
+    .map(from => { "{letters([from])} attacks its {angle(from, target)}" }))
+}
+
+fn reason(heard: Listener, made: Claim) -> Text {
+  if fate(heard, made) == :knocked_down { return hits(heard, made, [:stands, :rescued]) }
+  if fate(heard, made) == :undecided {
+    others = circle_of(heard, made).filter(other => other != made)
+    if not others.is_empty() { return "It goes round in a circle with {letters(others)}" }
+    return "{hits(heard, made, [:undecided])}, and that hangs on a circle"
+  }
+
+  beaten = attackers(heard, made, Fate.all).map(from => {
+    "{letters([from])} is beaten by {letters(attackers(heard, from, [:stands, :rescued]))}"
+  })
+
+  if beaten.is_empty() { "Nothing attacks it" } else { listed(beaten) }
+}
+
+fn in_full(heard: Listener) -> Text {
+  var text = ""
+  for at, now in heard.fates() {
+    made = heard.said[at]
+    kind = if made.report.is_title() { "title" } else { "attack" }
+    text.add("{letters([made])} {capitalized(whose(made))} {kind}, {fate_word(now).upper_ascii()}.")
+    text.add(" {reason(heard, made)}. {prose.noted(made.report)} ")
+  }
+
+  text
+}
+
+fn ruling(heard: Listener, is_truce: Bool) -> Text {
+  if is_truce {
+    return "Sloth: Agreed? Then I needn't think. Both troops eat today."
+  }
+
+  match plain.verdict(heard.reports()) {
+    :won(:capuchins) =>
+      "Sloth: You have a title that stands... and they have none. Sloth: The capuchins eat today."
+    :won(:howlers) =>
+      "Sloth: They have a title that stands... and you have none. Sloth: The howlers eat today."
+    :sharing => {
+      grounds = if plain.standing_among(heard.reports()).any(report => report.is_title()) {
+        "Each troop has a title that stands... so neither may bar the other."
+      } else {
+        "All that noise... and no title stands. Nobody may bar anybody."
+      }
+
+      "Sloth: {grounds} Sloth: Both troops eat today."
+    }
+  }
+}
+
+fn hindsight(heard: Listener, current: Game) -> Text {
+  reports = current.reports_of(:capuchins) + current.reports_of(:howlers)
+  match plain.verdict(reports.filter(report => not heard.has_conceded(report))) {
+    :won(:capuchins) => "Sloth: Had every story been told... the tree would be yours."
+    :won(:howlers) => "Sloth: Had every story been told... the tree would be theirs."
+    :sharing => "Sloth: Had every story been told... only sharing would be defensible."
+  }
+}
+
+fn tally(heard: Listener) -> Text {
+  counts = [Verdict.won(:capuchins), :won(:howlers), :sharing].map(
+    verdict => heard.verdicts.count(other => other == verdict)
+  )
+  "Mornings so far: {counts[0]} yours, {counts[1]} theirs, {counts[2]} shared."
+}
+
+fn prompt(heard: Listener, current: Game) -> Text {
+  if heard.verdicts.size == current.court.morning() {
+    return "-- Type next for another dawn, or quit."
+  }
+
+  left = Troop.all.map(troop => 4 - heard.reports().count(report => report.troop == troop))
+  choices = if left[0] > 0 { "Claim, attack, concede" } else { "Concede" }
+  "-- You have {left[0].with_noun("breath", "breaths")}, and he has {left[1]}. {choices}, share or rest."
+}
+
+// Returns the player's numbered reports at dawn.
+fn listing(heard: Listener, current: Game) -> Text {
+  var text = "(* is a title to the tree):"
+  for at, report in current.reports_of(:capuchins) {
+    text.add(" {at + 1}{if report.is_title() { "*" } else { "" }} {prose.noted(report)}")
+    if current.court.concessions.first_where(one => one.event == report.event) is some(one) {
+      text.add(" [CONCEDED on {weekday(one.morning)}]")
+    } else if heard.memories.last_where(memory => memory.report == report) is some(memory) {
+      text.add(" [{fate_word(memory.fate)} on {weekday(memory.morning)}]")
+    }
+  }
+
+  text
+}
+
+// Hears one happening, and returns the passages that have to tell of it.
+fn passages_for(edit heard: Listener, happening: Happening, current: Game) -> List<Text> {
+  before = copy heard
+  heard.hear(happening)
+  match happening {
+    :dawn => ["=== Morning {heard.verdicts.size + 1},", listing(heard, current)]
+    :claimed(made, target, _) => {
+      (lead, purpose) = if target is some(opposed) {
+        (taunt(before, heard, opposed), "attacks the {angle(made, opposed)} of {named(opposed)}")
+      } else {
+        ("", "is {whose(made)} title to the tree")
+      }
+
+      [
+        if made.report.troop == :howlers { "Howler: {lead}" } else { "You: " },
+        "{prose.spoken(made.report)} [{letters([made])} {purpose}.{effects(before, heard)}]",
+      ]
+    }
+    :conceded(made, _) => {
+      (speaker, bound) = if made.report.troop == :howlers {
+        ("Howler", "He")
+      } else {
+        ("You", "You")
+      }
+
+      [
+        "{speaker}: ",
+        " {letters([made])}",
+        "[{bound} may never rely on it again.{effects(before, heard)}]",
+      ]
+    }
+    :howler_silent => ["[The howler "]
+    :truce_offered(false) => ["Shall we share? Howler: Share? I can smell victory"]
+    :truce_offered(true) | :ruled(_) => {
+      verdicts = "{ruling(heard, happening is :truce_offered(_))} {hindsight(heard, current)}"
+      ["sums up. {in_full(heard)}{verdicts} {tally(heard)}"]
+    }
+  }
+}
+
+fn typed(action: Action) -> Text {
+  match action {
+    :tell(number, none) => "claim {number}"
+    :tell(number, some(letter)) => "attack {letter_name(letter)} with {number}"
+    :concede(letter) => "concede {letter_name(letter)}"
+    :rest => "rest"
+    :offer_truce => "share"
+    :next_morning => "next"
+  }
+}
+
+// Returns all that the player read.
+fn read_game(seed: Int, actions: Int) -> Text {
+  var rng = random.new(seed), heard = Listener {}, transcript = ""
+  (started, opening) = game.start(seed)
+  var current = started
+  for happening in opening { heard.hear(happening) }
+  for _ in 0..actions {
+    action = listener.any_action(current, edit rng)
+    var twin = copy current
+    happenings = twin.play(action) catch _ { [] }
+    reply = session.respond(edit current, typed(action)) else panic("it isn't quit")
+    expect current == twin
+
+    var passages = List<Text>()
+    for happening in happenings {
+      passages.append(passages_for(edit heard, happening, current))
+    }
+
+    is_over = current.court.ruling is not none
+    if not is_over and not happenings.is_empty() { passages.push(brief(heard)) }
+    expect_passages(reply, passages + [prompt(heard, current)])
+    transcript.add(reply)
+
+    // The sloth sums up in the same way when he's asked, and for a player who comes back.
+    conclusion = if is_over { ruling(heard, current.court.is_truce) } else { brief(heard) }
+    summary = "{in_full(heard)}{conclusion} {tally(heard)} {prompt(heard, current)}"
+    expect_passages(session.respond(edit current, "sloth") else panic("it isn't quit"), [summary])
+    expect_passages(session.recap(current), [summary])
+  }
+
+  transcript.words().list().join(" ")
+}
+
+test "what the player reads is what the listener would say" (seed: Int) { _ = read_game(seed, 40) }
+
+test "those games have every kind of ruling and memory, and hindsight that differs from a ruling" {
+  transcript = List.filled_by(6, seed => read_game(seed, 300)).join(" ")
+  for passage in [
+    "The capuchins eat today.",
+    "The howlers eat today. Sloth: Had every story been told... the tree would be yours.",
+    "Both troops eat today. Sloth: Had every story been told... the tree would be theirs.",
+    "Each troop has a title",
+    "no title stands",
+    "Agreed?",
+    "merely circle",
+    "That leaves",
+    "I saw",
+    "That stood on",
+    "You had to rescue",
+    "That again?",
+    "We went round",
+    "You thought",
+    "[He may never rely",
+    "[CONCEDED on",
+  ] {
+    expect transcript.contains(passage)
+  }
+}
