@@ -61,7 +61,10 @@ pub fn Game.reports_of(self, troop: Troop) -> List<Report> {
 // Whether a game that was read from a file is safe to go on with.
 pub fn Game.is_sound(self) -> Bool {
   reports = @known + @memories.map(memory => memory.report)
-  @court.is_sound() and reports.all(report => report.event.day < @court.morning())
+  @court.is_sound()
+    and reports.all(report => report.event.day < @court.morning())
+    and Set.of(@known.map(report => report.event)).size == @known.size
+    and @court.claims.all(made => @known.has(made.report))
 }
 
 // Returns how this report fared the last time that it was told, before this morning.

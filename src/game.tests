@@ -153,3 +153,12 @@ test "the howler never passes over a weaker support that he could safely answer"
     }
   }
 }
+
+// Either would let one event be told twice, and the save after that couldn't be loaded.
+test "a game isn't sound with two reports of one event, or a claim that nobody was told" {
+  var game = level_game()
+  expect game.is_sound()
+  retold = Report { ..game.known[1], witness: :coati }
+  if each(true, false) { game.known.push(retold) } else { game.known[1] = retold }
+  expect not game.is_sound()
+}
