@@ -89,3 +89,27 @@ test "nothing is claimed or conceded after the ruling" {
   debate.next_morning()
   expect debate == Debate { earlier: [:won(:howlers)] }
 }
+
+test "a debate isn't sound if its ruling, letters, breath or days couldn't have come from play" {
+  court = opened()
+  title = Claim { letter: 0, report: their_favor }
+  titles = List.filled_by(breaths + 1, at => {
+    Claim { letter: at, report: theirs(:favor(:howlers), :toucan, day: -at) }
+  })
+
+  today = Event { day: 1, deed: :bare }
+  expect Debate { ..court, ruling: :won(:howlers) }.is_sound()
+  expect Debate { ..court, ruling: :sharing, is_truce: true }.is_sound()
+  expect Debate { claims: titles[..breaths] }.is_sound()
+  expect not each(
+    Debate { ..court, ruling: each(Verdict.won(:capuchins), :sharing) },
+    Debate { ..court, ruling: :won(:howlers), is_truce: true },
+    Debate { ..court, is_truce: true },
+    Debate { claims: [Claim { ..title, letter: 1 }] },
+    Debate { claims: [title, Claim { letter: 0, report: our_visit }] },
+    Debate { claims: [title, Claim { letter: 1, report: theirs(:favor(:howlers), :macaw) }] },
+    Debate { claims: titles },
+    Debate { claims: [Claim { letter: 0, report: Report { ..their_favor, event: today } }] },
+    Debate { concessions: [Concession { troop: :howlers, event: today, morning: each(1, 2) }] },
+  ).is_sound()
+}

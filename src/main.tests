@@ -1,6 +1,6 @@
 // These tests run the real main on a simulated machine.
 import server/scenarios {
-  becomes_true, check_all_or_nothing, read_file, run_command, start_command, write_file,
+  becomes_true, check_all_or_nothing, main_host, read_file, run_command, start_command, write_file,
 }
 
 fn with_game(scene: fn()) { scenarios.run(main, autostart: false, scene) }
@@ -101,6 +101,31 @@ test "whatever fails, a concession is saved whole or not at all" with scenarios 
   with_game(() => {
     _ = run_command("game --seed 4", input: "a 5\n")
     check_all_or_nothing("game", input: "concede b\n", reads: ["game"])
+  })
+}
+
+test "a concession that can't be saved is never shown, and the game stops with 1" with scenarios {
+  with_game(() => {
+    _ = run_command("game --seed 4", input: "a 5\n")
+    saved = read_file("game")
+    sitting = start_command("game", has_terminal: true)
+    expect becomes_true(1s, () => sitting.terminal_output().contains("You have 3 breaths"))
+    main_host().edit_disk((edit disk) => { disk.free_bytes = 0 })
+    sitting.type_text("concede b\n")
+    expect sitting.wait_for_exit(1s) == 1
+    expect not sitting.terminal_output().contains("I concede") and read_file("game") == saved
+  })
+}
+
+test "a file that can't be read stops the game with 1, and no new game replaces it" with scenarios {
+  with_game(() => {
+    _ = run_command("game --seed 4", input: "a 5\nconcede b\n")
+    saved = read_file("game")
+    main_host().edit_disk((edit disk) => { disk.denied = ["game"] })
+    refused = run_command("game", input: "rest\n")
+    expect refused.exit_code == 1 and refused.stdout == ""
+    main_host().edit_disk((edit disk) => disk.denied.clear())
+    expect read_file("game") == saved
   })
 }
 

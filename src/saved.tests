@@ -35,3 +35,28 @@ test "a saved claim that relies on a concession is refused" {
   forged = saved.replace(`"concessions":[]`, `"concessions":` + concessions)
   expect load(forged) fails NotAGame { .. }
 }
+
+// Returns the file for a morning on which he has claimed A, and the player has conceded B.
+fn saved_morning() -> Text {
+  var current = game.start(4).0
+  for line in ["7", "concede b"] { _ = session.respond(edit current, line) }
+  json.encode(current)
+}
+
+test "a saved game that no play could have led to is refused" {
+  saved = saved_morning()
+  expect load(saved) is not none
+  (honest, forged) = each(
+    (`"is_truce":false`, `"is_truce":true`),
+    (`"letter":2`, `"letter":3`),
+    (`"morning":1`, `"morning":2`),
+    (
+      `"known":[`,
+      `"known":[{"event":{"day":1,"deed":"bare"},"witness":"coati","evidence":"saw","troop":"howlers"},`,
+    ),
+  )
+  expect saved.contains(honest)
+  expect load(saved.replace(honest, forged)) fails NotAGame {
+    reason: "no play could have led to it",
+  }
+}
