@@ -20,6 +20,7 @@ fn listen_to_game(seed: Int, actions: Int) -> Listener {
     expect game.court.fates() == heard.fates()
     expect game.court.concessions.map(one => (one.troop, one.event)) == heard.conceded
     expect game.is_sound()
+    expect game.memories.all(memory => memory.morning >= game.court.morning() - 6)
     if game.court.ruling is not none { continue }
     for report in game.known {
       expect game.memory_of(report) == heard.memories.last_where(one => one.report == report)

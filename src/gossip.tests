@@ -64,3 +64,24 @@ test "each troop begins with a visit, a favor and a promise" (seed: Int) {
     expect deeds.has(:visit(troop)) and deeds.has(:favor(troop)) and deeds.has(:promise(troop))
   }
 }
+
+test "a report lasts for six days, and is gone on the seventh" {
+  title = theirs(:favor(:howlers), :toucan)
+  expect overnight([title], UsedUp {}, 6, 1).has(title)
+  expect not overnight([title], UsedUp {}, 7, 1).has(title)
+}
+
+test "a conceded report keeps its place, and leaves its troop a title short" (seed: Int) {
+  title = theirs(:favor(:howlers), :toucan)
+  known = overnight([title], UsedUp { conceded: [title.event] }, 2, seed)
+  expect known.has(title)
+  expect known.count(report => report.troop == :howlers and report.is_title()) == 3
+}
+
+test "a witness tells no answer that's about itself, or that contradicts what it has said" {
+  reports: List<Report> = [theirs(:ripe, :toucan)]
+  night = Night { today: 1, used_up: UsedUp {}, reports, rng: random.new(1) }
+  expect night.can_tell(:coati, Event { day: 0, deed: :bare })
+  expect not night.can_tell(:toucan, Event { day: 0, deed: :bare })
+  expect not night.can_tell(:coati, Event { day: 0, deed: :lied(:coati) })
+}

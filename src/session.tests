@@ -39,3 +39,19 @@ test "a title that was conceded is refused the next morning" {
   expect reply(edit current, "claim {now_at + 1}").contains("You conceded that on Monday")
   expect reply(edit current, "concessions").starts_with("Morning 1: you gave up saying that on")
 }
+
+test "a hint numbers the player's own reports, and shows nothing of the howler's" {
+  var current = game.start(4).0
+  expect reply(edit current, "hint").lines() == [
+    "4 attacks the witness of A.",
+    "5 attacks the relevance of A.",
+    "6 attacks the witness of A.",
+    "Titles that you could claim: 1, 2 and 7.",
+    "-- You have 4 breaths, and he has 3. Claim, attack, concede, share or rest.",
+  ]
+}
+
+test "a blank line only repeats the prompt" {
+  var current = game.start(4).0
+  expect reply(edit current, each("", "  ")) == prompt(current)
+}

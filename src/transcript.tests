@@ -214,6 +214,12 @@ fn listing(heard: Listener, current: Game) -> Text {
   text
 }
 
+fn closing(heard: Listener, current: Game, is_truce: Bool) -> Text {
+  "sums up. {in_full(heard)}{ruling(heard, is_truce)} {hindsight(heard, current)} {tally(heard)}"
+}
+
+const offer = "You: There are figs enough for both of us. Shall we share?"
+
 // Hears one happening, and returns the passages that have to tell of it.
 fn passages_for(edit heard: Listener, happening: Happening, current: Game) -> List<Text> {
   before = copy heard
@@ -246,11 +252,13 @@ fn passages_for(edit heard: Listener, happening: Happening, current: Game) -> Li
       ]
     }
     :howler_silent => ["[The howler "]
-    :truce_offered(false) => ["Shall we share? Howler: Share? I can smell victory"]
-    :truce_offered(true) | :ruled(_) => {
-      verdicts = "{ruling(heard, happening is :truce_offered(_))} {hindsight(heard, current)}"
-      ["sums up. {in_full(heard)}{verdicts} {tally(heard)}"]
+    :truce_offered(false) => ["{offer} Howler: Share? I can smell victory"]
+    :truce_offered(true) => {
+      is_beaten = plain.verdict(heard.reports()) == :won(:capuchins)
+      answer = if is_beaten { "When you had me beaten?" } else { "Hrrmph. The sunny side" }
+      ["{offer} Howler: {answer}", closing(heard, current, is_truce: true)]
     }
+    :ruled(_) => [closing(heard, current, is_truce: false)]
   }
 }
 
