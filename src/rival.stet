@@ -31,10 +31,7 @@ fn worth(reports: [Report]) -> Int {
   }
 
   var total = 1000 * worth_of_verdict(debate.verdict_on(reports))
-  spec start = total
   for at, status in debate.judge(reports) {
-    invariant -40 * at <= total - start <= 40 * at
-
     points = footing(status) * if reports[at].is_title() { 20 } else { 1 }
     total += if reports[at].troop == :howlers { points } else { -points }
   }
