@@ -124,6 +124,8 @@ pub fn Debate.concession_of(self, report: Report) -> Concession? {
 
 // Whether the report has been neither told this morning nor conceded.
 pub fn Debate.is_unused(self, report: Report) -> Bool {
+  claim result == (not is_said(self, report) and not is_conceded(self, report))
+
   not @claims.any(made => made.report == report) and @concession_of(report) is none
 }
 
@@ -218,7 +220,15 @@ fn holds_title(troop: Troop, reports: [Report], statuses: [Status]) -> Bool {
 }
 
 // Returns who would eat if the dispute ended now.
-pub fn Debate.verdict(self) -> Verdict { verdict_on(@reports()) }
+pub fn Debate.verdict(self) -> Verdict {
+  claim every troop: Troop {
+    (result == :won(troop))
+      == (has_standing_title(troop, @reports(), @statuses())
+        and not has_standing_title(troop.other(), @reports(), @statuses()))
+  }
+
+  verdict_on(@reports())
+}
 
 // Returns why the report can't be told now, as an attack on the target or, with none, as a title.
 pub fn Debate.refusal(self, report: Report, target: Letter?) -> Refusal? {
