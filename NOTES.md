@@ -6,7 +6,7 @@
   conceding what it attacks.
 - **Who eats when both troops have a standing claim to the tree, or neither has?** They share it.
 - **Which support is the weakest?** The one with the poorest evidence, among those that the howler
-  has a working answer to.
+  has a working answer to. An answer works if it brings the support lower and leaves him better off.
 
 ## Rules that must always hold
 1. A claim stands exactly when every attack on it has been knocked down by a standing claim.
@@ -28,10 +28,13 @@
   turn.
 - The howler opens each morning, and may reply once to each claim or rest. The sloth rules when the
   player rests and he has nothing to add.
-- He makes no answer that leaves him worse off, and adds a title only when he has no answer and isn't
-  winning. He prefers titles that he hasn't seen knocked down.
-- He concedes a fallen claim when he's out of breath and that would change the verdict, and a fallen
-  title whenever he loses.
+- A support is a claim of the player's that's a title, or that attacks one of his.
+- He makes no answer that leaves him worse off. He weighs the verdict first, then the titles and then
+  the other claims, so he may knock down a title of his own along with one of the player's.
+- He adds a title only when he has no answer and isn't winning. Of those that do him equal good, he
+  prefers one that hasn't ended a morning knocked down, and then the firmest.
+- When he's out of breath, he concedes a fallen claim (the oldest event first, and titles last) if the
+  move that he'd then choose would change the verdict. He concedes a fallen title whenever he loses.
 - He accepts an offer to share unless he's winning, or would be after his next move. A refused offer
   takes no turn.
 - A title that stands at a ruling is spent, and leaves the history. Agreeing to share spends none.

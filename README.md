@@ -30,20 +30,46 @@ troop's numbered reports, the game begins like this:
     -- You have 3 breaths, and he has 2. Claim, attack, concede, share or rest.
 
 ## What's proved
-- A claim stands exactly when all of its attackers are knocked down, and is knocked down exactly when
-  one of them stands. Only what every consistent reading agrees on is decided, so claims that merely
-  circle one another are undecided. Which report attacks which is only tested.
-- No claim in the debate rests on an event that its troop has conceded, and no move in the debate
-  removes a concession. A saved game is checked against the first of those when it's read.
-- The sloth's verdict gives a troop the tree exactly when it has a standing title (a visit, favor or
-  promise of its own) and the other troop has none.
-- Of the answers that the howler has found, he picks one to the weakest support. Finding them, and
-  playing the one that he picked, are only tested.
-- A move that's refused changes nothing.
+The proofs are about calls that return. They don't rule out a panic.
+
+- **What stands.** A claim stands exactly when all of its attackers are knocked down, and is knocked
+  down exactly when one of them stands. Claims that go round in a circle are all undecided, unless a
+  standing claim from outside attacks one. This holds for the statuses and fates that the game uses.
+  Which report attacks which, and which are titles, is only tested.
+- **Concessions.** A concession that the game announces is recorded. No line that the player types
+  removes one, on that morning or a later one, and neither troop makes or keeps a claim on an event
+  that it has conceded. Carrying them over to another sitting is only tested.
+- **The ruling.** Unless the troops agree to share, the sloth gives a troop the tree exactly when it
+  has a standing title and the other troop has none.
+- **The player's moves.** A move is accepted exactly when the rules allow it, and a line changes the
+  game only if it's such a move. Reading the line as the right move is only tested. No move takes
+  either troop past its breath. Each rest either ends the morning or uses up a report, so resting
+  ends it sooner or later.
+- **The howler's choice.** While he has breath, he's never silent if he has a working answer. When he
+  speaks, he passes over no weaker support that he has a working answer to, even if he has just
+  conceded for breath. No claim of his makes the verdict worse for him. He concedes for breath only a
+  fallen claim, and only for a move that makes the verdict better. He plays the move that he chose,
+  and concedes a fallen title when he loses. What counts as a support, and how he weighs titles and
+  other claims to tell whether an answer works, are only tested.
+- **Saving.** With a save file, the function that shows the opening and each reply prints nothing
+  until its save has succeeded. What the file then holds is only tested.
+
+## What's checked as it runs
+- Each move of the howler's goes through the same check as the player's. If one were refused, the
+  game would stop with a panic.
+- A saved game is refused if a claim in it rests on a concession, or if its letters, breath, days,
+  reports or ruling don't fit together. A forged file that passes those checks is believed.
 
 ## What's only tested
-Whole random games are checked against a separate, plain judge, which also checks rescues and the
-limit on breath. Other tests cover the generated history, that resting ends a morning, the commands,
-all the wording, and saving, including crashes, damaged files and two sittings at once.
+- Whole random games are followed by a separate, plain judge (src/listener.tests). It checks rescues,
+  spent titles and what's remembered of earlier mornings.
+- A plain model of the howler (src/plain.tests) checks each of his replies, silences, concessions and
+  answers to an offer, in those games and in crowded disputes. That includes which title he prefers,
+  and when he should concede for breath.
+- The lines that the player reads are checked against that judge (src/transcript.tests): stage notes,
+  taunts, the sloth's summaries and circles, rulings, hindsight and the tally.
+- Which report attacks which is tested for every pair of kinds of deed.
+- Other tests cover the generated history, the commands, hints, the wording of reports, and saving,
+  including crashes, a full disk, damaged files and two sittings at once.
 
 NOTES.md has the open questions, and the rules that the brief left to us.
