@@ -178,6 +178,10 @@ fn tell(edit court: Debate, report: Report, target: Letter?) -> Happening {
       and not debate.is_conceded(old court, report)
   }
 
+  claim every other: Report {
+    if is_used(old court, other) { is_used(court, other) }
+  }
+
   before = fates_by_letter(court)
   opposed: Claim? = court.claims.first_where(other => other.letter == target)
   court.make_claim(report, target)
@@ -186,6 +190,10 @@ fn tell(edit court: Debate, report: Report, target: Letter?) -> Happening {
 }
 
 fn concede(edit court: Debate, troop: Troop, letter: Letter) -> Happening {
+  claim every other: Report {
+    if is_used(old court, other) { is_used(court, other) }
+  }
+
   before = fates_by_letter(court)
   made = court.concede(troop, letter)
   :conceded(made, changes(before, court))
