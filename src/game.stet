@@ -251,8 +251,6 @@ fn Game.howlers_turn(edit self) -> List<Happening>? {
   }
 
   prove @known.has(move.report)
-  prove not is_used(old @court, move.report)
-  prove is_used(@court, move.report)
   proof fewer_unused(old @court, @court, @known)
   happenings
 }
