@@ -163,3 +163,33 @@ test "a game isn't sound with two reports of one event, or a claim that nobody w
   if each(true, false) { game.known.push(retold) } else { game.known[1] = retold }
   expect not game.is_sound()
 }
+
+test "he doesn't speak of a promise that he conceded on an earlier morning" {
+  promise = theirs(:promise(:howlers), :toucan)
+  visit = theirs(:visit(:howlers), :macaw)
+  sticks = theirs(:bullied(:howlers), :iguana, :saw)
+  var court = samples.after([(promise, none)])
+  _ = court.concede(:howlers, 0)
+  court.close()
+  court.next_morning()
+  court.make_claim(visit, none)
+
+  // "You threw sticks at us to be let off a promise" would show that he wasn't away.
+  var game = Game { seed: 1, court, known: [promise, visit, sticks, ours(:away(:howlers), :coati)] }
+  expect game.play(:tell(1, 0)) is [:claimed(_, _, _), :howler_silent]
+}
+
+test "the player can't speak of a favor that was conceded on an earlier morning" {
+  favor = ours(:favor(:capuchins), :toucan)
+  alibi = theirs(:away(:capuchins), :macaw)
+  var court = samples.after([(favor, none)])
+  _ = court.concede(:capuchins, 0)
+  court.close()
+  court.next_morning()
+  court.make_claim(ours(:visit(:capuchins), :coati), none)
+  court.make_claim(alibi, 0)
+
+  // "The nuts that repaid our favor were wormy" would show that we weren't away.
+  var game = Game { seed: 1, court, known: [ours(:cheated(:capuchins), :iguana, :saw)] }
+  expect game.play(:tell(1, 1)) fails debate.Refusal(_)
+}
