@@ -63,10 +63,21 @@ pub spec fn is_conceded(court: Debate, report: Report) -> Bool {
   }
 }
 
-// Whether all that had been conceded before is still on record, and no claim now rests on it.
+// Whether telling the report would take for granted something that its troop has given up.
+pub spec fn is_barred(court: Debate, report: Report) -> Bool {
+  any concession in court.concessions {
+    concession.troop == report.troop and report.event.rests_on(concession.event)
+  }
+}
+
+// Whether all that had been conceded before is still on record, and nothing that rests on it has
+// been said since, or carried over to another morning.
 pub spec fn honors_concessions(before: Debate, now: Debate) -> Bool {
   (every concession in before.concessions { now.concessions.has(concession) })
-    and every made in now.claims { not is_conceded(before, made.report) }
+    and every made in now.claims {
+      not is_barred(before, made.report)
+        or (is_said(before, made.report) and now.earlier.size == before.earlier.size)
+    }
 }
 
 pub spec fn is_said(court: Debate, report: Report) -> Bool {

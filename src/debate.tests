@@ -1,3 +1,4 @@
+import ./plain
 import ./samples { ours, theirs }
 
 const their_favor = theirs(:favor(:howlers), :toucan)
@@ -78,6 +79,20 @@ test "what's conceded can't be used on any later morning, even with another witn
     expect debate.refusal(Report { ..title, witness: :macaw }, none) == :conceded(concession)
     debate.close()
     debate.next_morning()
+  }
+}
+
+test "a concession bars the rest of its story, for its own troop and day alone" {
+  (troop, day) = (each(Troop.all), each(0, -1))
+  for story in plain.all_stories {
+    for given_up, deed in story {
+      concession = Concession { troop: :capuchins, event: Event { day: 0, deed }, morning: 1 }
+      court = Debate { earlier: [:sharing], concessions: [concession] }
+      for at, told in story {
+        is_barred = troop == :capuchins and day == 0 and at >= given_up
+        expect court.is_unused(Report { ..ours(told, :toucan, day: day), troop }) == not is_barred
+      }
+    }
   }
 }
 

@@ -87,13 +87,13 @@ pub spec fn is_allowed(game: Game, action: Action) -> Bool {
   }
 }
 
-// Whether each concession that's announced is recorded, and neither troop says what it had
-// conceded.
+// Whether each concession that's announced is recorded, and neither troop says anything that rests
+// on what it had conceded.
 spec fn heed_concessions(happenings: [Happening], before: Debate, now: Debate) -> Bool {
   every happening in happenings {
     match happening {
       :conceded(made, _) => debate.is_conceded(now, made.report)
-      :claimed(made, _, _) => not debate.is_conceded(before, made.report)
+      :claimed(made, _, _) => not debate.is_barred(before, made.report)
       :dawn | :howler_silent | :truce_offered(_) | :ruled(_) => true
     }
   }

@@ -86,18 +86,32 @@ fn Event.discredits(self, report: Report) -> Bool {
   }
 }
 
+// Returns the deed that this one is the sequel to.
+fn Deed.follows(self) -> Deed? {
+  match self {
+    :repaid(troop) => :favor(troop)
+    :cheated(troop) => :repaid(troop)
+    :waived(troop) => :promise(troop)
+    :bullied(troop) => :waived(troop)
+    :refunded(witness, troop) => :bribed(witness, troop)
+    :vindicated(witness) => :lied(witness)
+    else => none
+  }
+}
+
 // Whether the other event counts for nothing after this one, even if it happened.
 fn Event.voids(self, other: Event) -> Bool {
-  @day == other.day and match @deed {
-    :bare => other.deed is :visit(_)
-    :repaid(troop) => other.deed == :favor(troop)
-    :cheated(troop) => other.deed == :repaid(troop)
-    :waived(troop) => other.deed == :promise(troop)
-    :bullied(troop) => other.deed == :waived(troop)
-    :refunded(witness, troop) => other.deed == :bribed(witness, troop)
-    :vindicated(witness) => other.deed == :lied(witness)
-    else => false
-  }
+  @day == other.day
+    and (@deed.follows() == other.deed or (@deed == :bare and other.deed is :visit(_)))
+}
+
+// Whether telling this event takes the other for granted, as "the nuts that repaid our favor were
+// wormy" does both the repayment and the favor. An event rests on itself too.
+pub fn Event.rests_on(self, other: Event) -> Bool {
+  @day == other.day
+    and (@deed == other.deed
+      or (@deed.follows() is some(earlier)
+        and (earlier == other.deed or earlier.follows() == other.deed)))
 }
 
 // Returns how this report attacks the target, if it does. Of two reports that contradict each

@@ -1,3 +1,4 @@
+import ./plain
 import ./samples { ours, theirs }
 
 test "only a troop's own visits, favors and promises are titles" {
@@ -138,6 +139,16 @@ test "of all pairs of deeds, just those that are listed attack each other" {
       if is_smear { angle = :witness }
       if is_clash and evidence != :heard { angle = :fact }
       expect ours(answer, :macaw, evidence, day).angle_on(target) == angle
+    }
+  }
+}
+
+test "of all pairs of events, one rests on just those that come earlier in its story" {
+  day = each(0, -1)
+  for deed in every_deed() {
+    for other in every_deed() {
+      (told, given_up) = (Event { day: 0, deed }, Event { day, deed: other })
+      expect told.rests_on(given_up) == plain.relies_on(told, given_up)
     }
   }
 }

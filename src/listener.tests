@@ -53,8 +53,9 @@ pub fn Listener.fates(self) -> List<Fate> {
   })
 }
 
+// Whether the report relies on anything that its troop has conceded.
 pub fn Listener.has_conceded(self, report: Report) -> Bool {
-  @conceded.has((report.troop, report.event))
+  @conceded.any(((troop, event)) => troop == report.troop and plain.relies_on(report.event, event))
 }
 
 pub fn Listener.hear(edit self, happening: Happening) {

@@ -1,7 +1,31 @@
 // The rules of NOTES.md, written slowly and plainly for the tests to compare with. Of the game's
 // code, it shares only which report attacks which, and which are titles.
 import ./debate { Verdict }
-import ./history { Event, Report }
+import ./history { Deed, Event, Report, Troop, Witness }
+
+// Returns each run of deeds in which a later one can't be told without granting the earlier ones.
+fn stories() -> List<List<Deed>> {
+  var found = List<List<Deed>>()
+  for witness in Witness.all { found.push([:lied(witness), :vindicated(witness)]) }
+  for troop in Troop.all {
+    found.push([:favor(troop), :repaid(troop), :cheated(troop)])
+    found.push([:promise(troop), :waived(troop), :bullied(troop)])
+    for witness in Witness.all {
+      found.push([:bribed(witness, troop), :refunded(witness, troop)])
+    }
+  }
+
+  found
+}
+
+pub const all_stories = stories()
+
+pub fn relies_on(told: Event, other: Event) -> Bool {
+  told == other
+    or told.day == other.day and all_stories.any(story => {
+      story.find(told.deed) is some(at) and story[..at].has(other.deed)
+    })
+}
 
 // Grows the standing claims from nothing, adding each that they defend against every attack.
 pub fn standing_among(said: [Report]) -> List<Report> {
