@@ -4,6 +4,10 @@
 - **What is conceded?** We take it that a troop concedes one of its own claims, and so gives up the
   event behind it, at once and for good. Admitting one of the other side's claims is done by
   conceding what it attacks.
+- **How far does a concession reach?** It also bars the troop from telling any sequel that takes the
+  event for granted, such as the wormy nuts that repaid a conceded favor. A sequel that had already
+  been told stays until that morning ends, where it could instead be withdrawn too. The same kind of
+  deed on another day, such as another tall tale of the same witness's, isn't barred.
 - **Who eats when both troops have a standing claim to the tree, or neither has?** They share it.
 - **Which support is the weakest?** The one with the poorest evidence, among those that the howler
   has a working answer to. An answer works if it brings the support lower and leaves him better off.
@@ -41,7 +45,7 @@
 - Reports fade after six days, or once nothing that they answer is left. New ones arrive each night,
   and the list is numbered afresh. A conceded report keeps its place until it fades, though each troop
   always has two titles that it may use.
-- After a ruling, the sloth says who would eat if both troops told all that they haven't conceded.
+- After a ruling, the sloth says who would eat if both troops told all that no concession bars.
 - There's no last morning. The game ends at `quit` or the end of input, with exit code 0.
 - A file that isn't a saved game, or whose seed differs from `--seed`, is left alone (exit code 2).
   If the file can't be read or saved, or another sitting has changed it, the game stops (exit code 1).

@@ -37,8 +37,9 @@ The proofs are about calls that return. They don't rule out a panic.
   standing claim from outside attacks one. This holds for the statuses and fates that the game uses.
   Which report attacks which, and which are titles, is only tested.
 - **Concessions.** A concession that the game announces is recorded. No line that the player types
-  removes one, on that morning or a later one, and neither troop makes or keeps a claim on an event
-  that it has conceded. Carrying them over to another sitting is only tested.
+  removes one, on that morning or a later one. Neither troop keeps a claim of an event that it has
+  conceded, or makes one that rests on it. Which events rest on which, and carrying concessions over
+  to another sitting, are only tested.
 - **The ruling.** Unless the troops agree to share, the sloth gives a troop the tree exactly when it
   has a standing title and the other troop has none.
 - **The player's moves.** A move is accepted exactly when the rules allow it, and a line changes the
@@ -57,7 +58,7 @@ The proofs are about calls that return. They don't rule out a panic.
 ## What's checked as it runs
 - Each move of the howler's goes through the same check as the player's. If one were refused, the
   game would stop with a panic.
-- A saved game is refused if a claim in it rests on a concession, or if its letters, breath, days,
+- A saved game is refused if it has a claim of a conceded event, or if its letters, breath, days,
   reports or ruling don't fit together. A forged file that passes those checks is believed.
 
 ## What's only tested
@@ -68,7 +69,7 @@ The proofs are about calls that return. They don't rule out a panic.
   and when he should concede for breath.
 - The lines that the player reads are checked against that judge (src/transcript.tests): stage notes,
   taunts, the sloth's summaries and circles, rulings, hindsight and the tally.
-- Which report attacks which is tested for every pair of kinds of deed.
+- Which report attacks which, and which rests on which, is tested for every pair of kinds of deed.
 - Other tests cover the generated history, the commands, hints, the wording of reports, and saving,
   including crashes, a full disk, damaged files and two sittings at once.
 

@@ -22,6 +22,7 @@ pub type Verdict = won(Troop) | sharing
 pub type Refusal =
   | morning_over
   | conceded(Concession)
+  | rests_on_conceded(Concession)
   | already_said(Letter)
   | not_a_title
   | no_such_claim(Letter)
@@ -38,7 +39,7 @@ pub type Debate {
   pub readonly ruling: Verdict? = none,   // None while this morning's dispute goes on.
   pub readonly is_truce: Bool = false,    // Whether it ended because the troops agreed to share.
 }
-  // Neither troop relies on something that it has conceded.
+  // Neither troop keeps a claim of an event that it has conceded.
   // allow(slow-guard): a morning has only a few claims, and the file is the player's own
   claim every made in @claims {
     every concession in @concessions {
@@ -99,7 +100,7 @@ pub spec fn owns(court: Debate, troop: Troop, letter: Letter) -> Bool {
 // Whether the rules let the report be told now, as an attack on the target or as a title.
 pub spec fn may_tell(court: Debate, report: Report, target: Letter?) -> Bool {
   court.ruling is none
-    and not is_conceded(court, report)
+    and not is_barred(court, report)
     and not is_said(court, report)
     and court.claims.count(made => made.report.troop == report.troop) < breaths
     and match target {
@@ -127,15 +128,16 @@ pub fn Debate.position_of(self, letter: Letter) -> Int? {
   @claims.find_where(made => made.letter == letter)
 }
 
+// Returns the concession that bars the report, which is of its event or of one that it rests on.
 pub fn Debate.concession_of(self, report: Report) -> Concession? {
   @concessions.first_where(
-    each_one => each_one.troop == report.troop and each_one.event == report.event
+    each_one => each_one.troop == report.troop and report.event.rests_on(each_one.event)
   )
 }
 
-// Whether the report has been neither told this morning nor conceded.
+// Whether the report has been neither told this morning nor barred by a concession.
 pub fn Debate.is_unused(self, report: Report) -> Bool {
-  claim result == (not is_said(self, report) and not is_conceded(self, report))
+  claim result == (not is_said(self, report) and not is_barred(self, report))
 
   not @claims.any(made => made.report == report) and @concession_of(report) is none
 }
@@ -246,7 +248,14 @@ pub fn Debate.refusal(self, report: Report, target: Letter?) -> Refusal? {
   claim (result is none) == may_tell(self, report, target)
 
   if @ruling is not none { return :morning_over }
-  if @concession_of(report) is some(concession) { return :conceded(concession) }
+  if @concession_of(report) is some(concession) {
+    return if concession.event == report.event {
+      :conceded(concession)
+    } else {
+      :rests_on_conceded(concession)
+    }
+  }
+
   if @claims.first_where(made => made.report == report) is some(made) {
     return :already_said(made.letter)
   }
@@ -307,7 +316,7 @@ pub fn Debate.concede(edit self, troop: Troop, letter: Letter) -> Claim {
       and @concessions.has(Concession { troop, event: result.report.event, morning: @morning() })
   }
 
-  // Only what rests on the conceded event is withdrawn.
+  // Only claims of the conceded event itself are withdrawn.
   claim if succeeds {
     every report: Report {
       is_said(self, report)

@@ -96,6 +96,18 @@ test "a concession bars the rest of its story, for its own troop and day alone" 
   }
 }
 
+test "a sequel that was told before the concession is kept for that morning, and no longer" {
+  var court = opened()
+  nuts = theirs(:cheated(:howlers), :iguana)
+  court.make_claim(our_repayment, 0)
+  court.make_claim(nuts, 1)
+  _ = court.concede(:howlers, 0)
+  expect court.reports() == [our_repayment, nuts]
+  court.close()
+  court.next_morning()
+  expect court.claims.is_empty() and court.refusal(nuts, none) is some(:rests_on_conceded(_))
+}
+
 test "nothing is claimed or conceded after the ruling" {
   var debate = opened()
   debate.close()

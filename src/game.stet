@@ -72,7 +72,7 @@ pub fn Game.memory_of(self, report: Report) -> Memory? {
   @memories.last_where(memory => memory.report == report)
 }
 
-// Returns who would eat if both troops told everything that they haven't conceded.
+// Returns who would eat if both troops told everything that no concession bars.
 pub fn Game.verdict_if_all_told(self) -> Verdict {
   debate.verdict_on(@known.filter(report => @court.concession_of(report) is none))
 }
@@ -100,7 +100,7 @@ spec fn heed_concessions(happenings: [Happening], before: Debate, now: Debate) -
 }
 
 spec fn is_used(court: Debate, report: Report) -> Bool {
-  debate.is_said(court, report) or debate.is_conceded(court, report)
+  debate.is_said(court, report) or debate.is_barred(court, report)
 }
 
 spec fn unused_count(court: Debate, reports: [Report]) -> Int {
@@ -175,7 +175,7 @@ fn tell(edit court: Debate, report: Report, target: Letter?) -> Happening {
     result is :claimed(made, _, _)
       and made.report == report
       and debate.is_said(court, report)
-      and not debate.is_conceded(old court, report)
+      and not debate.is_barred(old court, report)
   }
 
   claim every other: Report {

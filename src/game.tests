@@ -191,5 +191,5 @@ test "the player can't speak of a favor that was conceded on an earlier morning"
 
   // "The nuts that repaid our favor were wormy" would show that we weren't away.
   var game = Game { seed: 1, court, known: [ours(:cheated(:capuchins), :iguana, :saw)] }
-  expect game.play(:tell(1, 1)) fails debate.Refusal(_)
+  expect game.play(:tell(1, 1)) fails debate.Refusal.rests_on_conceded(_)
 }

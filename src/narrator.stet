@@ -58,12 +58,13 @@ pub fn reports(current: Game) -> Text {
 }
 
 fn record_of(current: Game, report: Report) -> Text {
-  if current.court.concession_of(report) is some(concession) {
-    return "[CONCEDED on {weekday(concession.morning)}]"
-  }
-
   if current.court.claims.first_where(made => made.report == report) is some(made) {
     return "[said as {letter_name(made.letter)}]"
+  }
+
+  if current.court.concession_of(report) is some(concession) {
+    lead = if concession.event == report.event { "" } else { "rests on what you " }
+    return "[{lead}CONCEDED on {weekday(concession.morning)}]"
   }
 
   memory = current.memory_of(report) else return ""

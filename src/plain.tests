@@ -27,6 +27,11 @@ pub fn relies_on(told: Event, other: Event) -> Bool {
     })
 }
 
+// Returns the reports that a troop may still tell once it has conceded this one.
+pub fn after_conceding(conceded: Report, reports: [Report]) -> List<Report> {
+  reports.filter(report => not relies_on(report.event, conceded.event))
+}
+
 // Grows the standing claims from nothing, adding each that they defend against every attack.
 pub fn standing_among(said: [Report]) -> List<Report> {
   var standing = List<Report>()
@@ -128,7 +133,7 @@ pub fn replies(said: List<Report>, unused: [Report], fell: [Event]) -> List<Repl
   by_regret = his_fallen(said).sorted_by(report => (report.is_title(), report.event.day))
   conceded = by_regret.first() else return []
   kept = said.filter(report => report != conceded)
-  replies_with_breath(kept, unused, fell)
+  replies_with_breath(kept, after_conceding(conceded, unused), fell)
     .filter(reply => prospects(kept + [reply.report]).0 > prospects(said).0)
     .map(reply => Reply { ..reply, conceded })
 }

@@ -112,6 +112,7 @@ fn crowded_history(edit rng: random.Rng) -> List<Report> {
   var deeds: List<Deed> = [:bare, :ripe]
   for troop in Troop.all {
     deeds.extend([Deed.visit(troop), :favor(troop), :promise(troop), :away(troop), :repaid(troop)])
+    deeds.push(:cheated(troop))
   }
 
   for witness in witnesses { deeds.extend([Deed.asleep(witness), :lied(witness)]) }
@@ -120,7 +121,7 @@ fn crowded_history(edit rng: random.Rng) -> List<Report> {
     for deed in deeds {
       report = theirs(deed, witnesses[rng.below(4)], Evidence.all[rng.below(3)], day)
       troop = match deed {
-        :visit(doer) | :favor(doer) | :promise(doer) => doer
+        :visit(doer) | :favor(doer) | :promise(doer) | :cheated(doer) => doer
         else => Troop.all[rng.below(2)]
       }
 
@@ -147,6 +148,7 @@ fn check_random_dispute(seed: Int) -> List<Reply> {
     if rng.below(4) == 0 {
       made = copy court.claims[rng.below(court.claims.size)]
       _ = court.concede(made.report.troop, made.letter)
+      if made.report.troop == :howlers { unused = plain.after_conceding(made.report, unused) }
     }
 
     allowed = plain.replies(court.reports(), unused, fell)

@@ -140,6 +140,7 @@ fn explain_refusal(refusal: Refusal) -> Text {
     :morning_over => "The sloth has ruled on this morning."
     :conceded(concession) =>
       "The howler hoots. You conceded that on {weekday(concession.morning)}, and can't rely on it."
+    :rests_on_conceded(concession) => "The howler hoots. That rests on something that you conceded on {weekday(concession.morning)}."
     :already_said(letter) =>
       "You've said that as {letter_name(letter)}. It already attacks all that it can."
     :not_a_title => "That's no title to the tree, as those marked * are. Attack a claim with it."

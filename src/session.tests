@@ -55,3 +55,11 @@ test "a blank line only repeats the prompt" {
   var current = game.start(4).0
   expect reply(edit current, each("", "  ")) == prompt(current)
 }
+
+test "the sequel to a conceded favor is marked, and refused at once" {
+  var current = game.start(58).0
+  for line in ["claim 4", "concede b"] { _ = reply(edit current, line) }
+  expect reply(edit current, "attack c with 6").starts_with("The howler hoots. That rests on")
+  expect reply(edit current, "list").contains("[rests on what you CONCEDED on Monday]")
+  expect not reply(edit current, "hint").contains("6 attacks")
+}

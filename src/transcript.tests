@@ -202,10 +202,12 @@ fn prompt(heard: Listener, current: Game) -> Text {
 // Returns the player's numbered reports at dawn.
 fn listing(heard: Listener, current: Game) -> Text {
   var text = "(* is a title to the tree):"
+  ours = current.court.concessions.filter(one => one.troop == :capuchins)
   for at, report in current.reports_of(:capuchins) {
     text.add(" {at + 1}{if report.is_title() { "*" } else { "" }} {prose.noted(report)}")
-    if current.court.concessions.first_where(one => one.event == report.event) is some(one) {
-      text.add(" [CONCEDED on {weekday(one.morning)}]")
+    if ours.first_where(one => plain.relies_on(report.event, one.event)) is some(one) {
+      lead = if one.event == report.event { "" } else { "rests on what you " }
+      text.add(" [{lead}CONCEDED on {weekday(one.morning)}]")
     } else if heard.memories.last_where(memory => memory.report == report) is some(memory) {
       text.add(" [{fate_word(memory.fate)} on {weekday(memory.morning)}]")
     }
