@@ -85,3 +85,11 @@ test "a witness tells no answer that's about itself, or that contradicts what it
   expect not night.can_tell(:toucan, Event { day: 0, deed: :bare })
   expect not night.can_tell(:coati, Event { day: 0, deed: :lied(:coati) })
 }
+
+test "the macaw doesn't glimpse both troops making the same first visit" {
+  visits = overnight([], UsedUp {}, 1, 22)
+    .filter(report => { report.event.day == -1 and report.event.deed is :visit(_) })
+
+  expect visits.size == 2
+  expect visits[0].witness != visits[1].witness
+}
