@@ -93,3 +93,21 @@ test "the macaw doesn't glimpse both troops making the same first visit" {
   expect visits.size == 2
   expect visits[0].witness != visits[1].witness
 }
+
+test "in any history, no witness contradicts itself or reports on itself" (seed: Int) {
+  var known = List<Report>(), used_up = UsedUp {}, rng = random.new(seed)
+  for today in 1..=12 {
+    known = overnight(known, used_up, today, seed)
+    for report in known {
+      expect subject_of(report.event.deed) != report.witness
+      expect not known.any(
+        other => other.witness == report.witness and other.event.contradicts(report.event)
+      )
+      match rng.below(8) {
+        0 => used_up.conceded.push(report.event)
+        1 | 2 if report.is_title() => used_up.spent.push(report.event)
+        else => {}
+      }
+    }
+  }
+}
