@@ -21,7 +21,8 @@
 6. A move that's refused costs me nothing, and every morning can be brought to an end.
 
 ## Other rules
-- A claim is one witness's report of one event. Each troop knows only its own reports.
+- A claim is one witness's report of one event. Each troop knows only its own reports. No witness
+  reports on itself, or contradicts another report of its own that either troop still has.
 - A claim attacks everything said that morning that it tells against, even its own troop's claims.
 - Evidence runs from saw, through glimpsed, to heard of. Of two reports that contradict each other,
   the firmer attacks the weaker, and equals circle. Other attacks work whatever the evidence.

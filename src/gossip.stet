@@ -96,7 +96,8 @@ fn Night.hear_title(edit self, troop: Troop) {
     )
   }) else panic("yesterday's titles are all news")
 
-  witness = @rng.choice(Witness.all) else panic("there are witnesses")
+  witnesses = Witness.all.filter(witness => @can_tell(witness, event))
+  witness = @rng.choice(witnesses) else panic("at most two events contradict a title")
   @reports.push(Report { event, witness, evidence: @draw_evidence(), troop })
 }
 
