@@ -63,3 +63,10 @@ test "the sequel to a conceded favor is marked, and refused at once" {
   expect reply(edit current, "list").contains("[rests on what you CONCEDED on Monday]")
   expect not reply(edit current, "hint").contains("6 attacks")
 }
+
+test "after the ruling, a hint offers no moves" {
+  var current = game.start(4).0
+  _ = reply(edit current, "rest")
+  expect reply(edit current, "hint").lines()
+    == ["The sloth has ruled on this morning.", "-- Type next for another dawn, or quit."]
+}
