@@ -31,6 +31,8 @@
 - A claim is rescued if it stands now, and was knocked down earlier in the morning.
 - Each side has breath for four claims at once. Conceding one gives its breath back, and takes no
   turn.
+- A hint lists the player's unused titles, and attacks on those of his claims that aren't knocked
+  down, even if the player has to concede first to get the breath. After the ruling it lists none.
 - The howler opens each morning, and may reply once to each claim or rest. The sloth rules when the
   player rests and he has nothing to add.
 - A support is a claim of the player's that's a title, or that attacks one of his.

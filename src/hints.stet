@@ -5,6 +5,7 @@ import ./prose { letter_name, listed, paragraph }
 
 // Lists what the player could say, given the breath for it. `reports` are in their numbered order.
 pub fn suggestions(court: Debate, reports: [Report]) -> Text {
+  if court.ruling is not none { return "The sloth has ruled on this morning.\n" }
   var text = ""
   for at, status in court.statuses() {
     made = court.claims[at]
