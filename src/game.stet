@@ -3,7 +3,7 @@
 import json { Json }
 import ./debate { Claim, Debate, Fate, Letter, Verdict }
 import ./gossip
-import ./history { Report, Troop }
+import ./history { Event, Report, Troop }
 import ./rival
 
 // How a claim ended on an earlier morning. A title that stood has been paid in figs, and is spent.
@@ -99,6 +99,10 @@ spec fn heed_concessions(happenings: [Happening], before: Debate, now: Debate) -
   }
 }
 
+spec fn ends_with_his_claim(happenings: [Happening]) -> Bool {
+  happenings.last() is some(:claimed(made, _, _)) and made.report.troop == :howlers
+}
+
 spec fn is_used(court: Debate, report: Report) -> Bool {
   debate.is_said(court, report) or debate.is_barred(court, report)
 }
@@ -140,6 +144,28 @@ pub fn Game.play(edit self, action: Action) -> List<Happening> {
   }
 
   claim if succeeds { heed_concessions(result, old @court, @court) }
+
+  // The player's claim or concession is the one that was asked for, and is announced first.
+  claim if succeeds and action is :tell(number, _) {
+    result.first() is some(:claimed(made, _, _))
+      and made.report == (old self).reports_of(:capuchins)[number - 1]
+      and debate.is_said(@court, made.report)
+  }
+
+  claim if succeeds and action is :concede(letter) {
+    result.first() is some(:conceded(made, _))
+      and made.letter == letter
+      and (old @court).claims.has(made)
+  }
+
+  // He gets his turn after each claim, rest and dawn, and lets it go only if he has no move.
+  claim if succeeds and action is :tell(_, _) | :next_morning {
+    ends_with_his_claim(result) or @howlers_move() is none
+  }
+
+  claim if succeeds and action == :rest {
+    ends_with_his_claim(result) or (old self).howlers_move() is none
+  }
 
   match action {
     :tell(number, target) => {
@@ -217,6 +243,11 @@ fn changes(before: Map<Letter, Fate>, court: Debate) -> List<Change> {
 }
 
 fn Game.howlers_move(self) -> rival.Move? {
+  // He has all of his own reports to choose from, and no others.
+  claim any fell_before: [Event] {
+    result == rival.choose(@court, @known.filter(report => report.troop == :howlers), fell_before)
+  }
+
   fallen = @memories.filter(memory => memory.fate == :knocked_down)
   rival.choose(@court, @reports_of(:howlers), fallen.map(memory => memory.report.event))
 }
@@ -224,6 +255,11 @@ fn Game.howlers_move(self) -> rival.Move? {
 // Returns none if he has nothing to say.
 fn Game.howlers_turn(edit self) -> List<Happening>? {
   claim (result is none) == ((old self).howlers_move() is none)
+  claim if result is some(happenings) {
+    ends_with_his_claim(happenings)
+  } else {
+    identical(self, old self)
+  }
 
   // He makes the move that he chose, and only if the player would have been allowed it.
   claim if result is some(happenings) and (old self).howlers_move() is some(move) {
