@@ -32,6 +32,7 @@ fn begin(earlier: Game?, seed: Int?) -> (Game, Text) {
 // Saves before it prints, so that nothing the player has seen can be lost.
 fn show(text: Str, current: Game, edit file: SaveFile?) {
   claim before io.write_stdout(_) { (old file) is none or SaveFile.save returned _ }
+  claim never uses Console except [io.write_stdout]
 
   if edit file is some(kept) { kept.save(current) }
   io.write_stdout(text)

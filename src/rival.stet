@@ -230,9 +230,13 @@ pub fn choose(court: Debate, known: [Report], fell_before: [Event]) -> Move? {
   claim if result is some(move)
       and debate.is_within_breath(court)
       and conceding(court, move.concession) returns now {
-    gain = worth_of_verdict(debate.verdict_on(now.reports_with(move.report)))
-      - worth_of_verdict(court.verdict())
-    gain >= if move.concession is none { 0 } else { 1 }
+    before = court.verdict()
+    after = debate.verdict_on(now.reports_with(move.report))
+    if after == before {
+      move.concession is none
+    } else {
+      after == :won(:howlers) or before == :won(:capuchins)
+    }
   }
 
   if court.breath_of(:howlers) > 0 { return best_move(court, known, fell_before) }
