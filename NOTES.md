@@ -51,4 +51,5 @@
 - After a ruling, the sloth says who would eat if both troops told all that no concession bars.
 - There's no last morning. The game ends at `quit` or the end of input, with exit code 0.
 - A file that isn't a saved game, or whose seed differs from `--seed`, is left alone (exit code 2).
-  If the file can't be read or saved, or another sitting has changed it, the game stops (exit code 1).
+  If the file can't be read or saved, the game stops (exit code 1). So it does at its next move if
+  another sitting has changed the file, and until then it shows the game as it last saw it.

@@ -97,6 +97,18 @@ test "of two sittings at once, the later to move stops, and erases no concession
   })
 }
 
+test "a sitting that only looks, or is refused, leaves another's moves in the file" with scenarios {
+  with_game(() => {
+    _ = run_command("game --seed 4", input: "a 5\n")
+    stale = start_command("game", has_terminal: true)
+    expect becomes_true(1s, () => stale.terminal_output().contains("You have 3 breaths"))
+    expect run_command("game", input: "concede b\n").exit_code == 0
+    saved = read_file("game")
+    stale.type_text("list\nhint\nsloth\nconcede a\nnext\nquit\n")
+    expect stale.wait_for_exit(1s) == 0 and read_file("game") == saved
+  })
+}
+
 test "whatever fails, a concession is saved whole or not at all" with scenarios {
   with_game(() => {
     _ = run_command("game --seed 4", input: "a 5\n")

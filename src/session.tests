@@ -70,3 +70,20 @@ test "after the ruling, a hint offers no moves" {
   expect reply(edit current, "hint").lines()
     == ["The sloth has ruled on this morning.", "-- Type next for another dawn, or quit."]
 }
+
+test "each command in the help is understood as what it says" {
+  entries = help.cut_text("\n\n").0.lines().filter(line => not line.starts_with(" "))
+  expect entries.map(line => command.parse(line.cut_text("   ").0)) == [
+    :act(:tell(3, none)),
+    :act(:tell(3, 0)),
+    :act(:concede(1)),
+    :act(:rest),
+    :act(:offer_truce),
+    :act(:next_morning),
+    :list,
+    :hint,
+    :sum_up,
+    :concessions,
+    :quit,
+  ]
+}
