@@ -11,6 +11,14 @@
 - **Who eats when both troops have a standing claim to the tree, or neither has?** They share it.
 - **Which support is the weakest?** The one with the poorest evidence, among those that the howler
   has a working answer to. An answer works if it brings the support lower and leaves him better off.
+- **Should the howler try harder when he's out of breath?** He considers one concession and his usual
+  move, so on about one morning in 25 he lets the sloth rule when another pair would have got him a
+  better verdict (`--seed 1324`: `5`, `a 8`, `c 11`, `rest`). Trying every pair would make him harder
+  to beat, and he would sometimes pass over the weakest support.
+- **May the howler contradict himself?** He may, if he comes out ahead, and on about one morning in 20
+  he brings down a title of his own (`--seed 242`: `9`). He could instead keep quiet.
+- **Does a saved game have to resist its owner?** We take it that it doesn't. A player who edits the
+  file with care can remove a concession.
 
 ## Rules that must always hold
 1. A claim stands exactly when every attack on it has been knocked down by a standing claim.
@@ -24,6 +32,7 @@
 - A claim is one witness's report of one event. Each troop knows only its own reports. No witness
   reports on itself, or contradicts another report of its own that either troop still has.
 - A claim attacks everything said that morning that it tells against, even its own troop's claims.
+- A title counts as one even if it's told as an attack. Only the sloth's full summary then says so.
 - Evidence runs from saw, through glimpsed, to heard of. Of two reports that contradict each other,
   the firmer attacks the weaker, and equals circle. Other attacks work whatever the evidence.
 - Sleep spoils a witness's reports of that day, a bribe its reports for that troop, and a tall tale

@@ -43,10 +43,11 @@ The proofs are about calls that return. They don't rule out a panic.
 - **The ruling.** Unless the troops agree to share, the sloth gives a troop the tree exactly when it
   has a standing title and the other troop has none.
 - **The player's moves.** A move is accepted exactly when the rules allow it, and a line changes the
-  game only if it's such a move. Reading the line as the right move is only tested. No move takes
-  either troop past its breath. Each rest either ends the morning or uses up a report, so resting
-  ends it sooner or later.
-- **The howler's choice.** While he has breath, he's never silent if he has a working answer. When he
+  game only if it's such a move. The claim or concession that's made is the one that was asked for.
+  Reading the line as the right move is only tested. No move takes either troop past its breath.
+  Each rest either ends the morning or uses up a report, so resting ends it sooner or later.
+- **The howler's choice.** He gets a turn at dawn and after each claim or rest, with all of his own
+  reports to choose from. While he has breath, he's never silent if he has a working answer. When he
   speaks, he passes over no weaker support that he has a working answer to, even if he has just
   conceded for breath. No claim of his makes the verdict worse for him. He concedes for breath only a
   fallen claim, and only for a move that makes the verdict better. He plays the move that he chose,
@@ -70,7 +71,9 @@ The proofs are about calls that return. They don't rule out a panic.
 - The lines that the player reads are checked against that judge (src/transcript.tests): stage notes,
   taunts, the sloth's summaries and circles, rulings, hindsight and the tally.
 - Which report attacks which, and which rests on which, is tested for every pair of kinds of deed.
-- Other tests cover the generated history, the commands, hints, the wording of reports, and saving,
-  including crashes, a full disk, damaged files and two sittings at once.
+- In random games, each hint is compared with the moves that the rules allow. In random histories, no
+  witness contradicts itself.
+- Other tests cover the rest of the generated history, the commands, the wording of reports, and
+  saving, including crashes, a full disk, damaged files and two sittings at once.
 
 NOTES.md has the open questions, and the rules that the brief left to us.
