@@ -216,6 +216,7 @@ fn tell(edit court: Debate, report: Report, target: Letter?) -> Happening {
 }
 
 fn concede(edit court: Debate, troop: Troop, letter: Letter) -> Happening {
+  claim if debate.is_within_breath(old court) { debate.is_within_breath(court) }
   claim every other: Report {
     if is_used(old court, other) { is_used(court, other) }
   }
