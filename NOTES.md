@@ -1,24 +1,7 @@
 # Notes
 
 ## Open questions about the spec
-- **What is conceded?** We take it that a troop concedes one of its own claims, and so gives up the
-  event behind it, at once and for good. Admitting one of the other side's claims is done by
-  conceding what it attacks.
-- **How far does a concession reach?** It also bars the troop from telling any sequel that takes the
-  event for granted, such as the wormy nuts that repaid a conceded favor. A sequel that had already
-  been told stays until that morning ends, where it could instead be withdrawn too. The same kind of
-  deed on another day, such as another tall tale of the same witness's, isn't barred.
-- **Who eats when both troops have a standing claim to the tree, or neither has?** They share it.
-- **Which support is the weakest?** The one with the poorest evidence, among those that the howler
-  has a working answer to. An answer works if it brings the support lower and leaves him better off.
-- **Should the howler try harder when he's out of breath?** He considers one concession and his usual
-  move, so on about one morning in 25 he lets the sloth rule when another pair would have got him a
-  better verdict (`--seed 1324`: `5`, `a 8`, `c 11`, `rest`). Trying every pair would make him harder
-  to beat, and he would sometimes pass over the weakest support.
-- **May the howler contradict himself?** He may, if he comes out ahead, and on about one morning in 20
-  he brings down a title of his own (`--seed 242`: `9`). He could instead keep quiet.
-- **Does a saved game have to resist its owner?** We take it that it doesn't. A player who edits the
-  file with care can remove a concession.
+None.
 
 ## Rules that must always hold
 1. A claim stands exactly when every attack on it has been knocked down by a standing claim.
@@ -27,6 +10,11 @@
 4. A troop gets the tree to itself only if it has a standing claim to it and the other has none.
 5. The howler answers my weakest support, and plays by the same rules as I do.
 6. A move that's refused costs me nothing, and every morning can be brought to an end.
+7. Every fig is accounted for. Each ended morning's four portions add up to its crop, none is
+   negative, and no morning is paid twice or changed afterwards.
+8. He takes every valid numbered offer that meets his price, and none that doesn't.
+9. Figs never sway the argument: the same seed and moves bring the same claims, concessions and
+   rulings as in the endless game.
 
 ## Other rules
 - A claim is one witness's report of one event. Each troop knows only its own reports. No witness
@@ -38,27 +26,59 @@
 - Sleep spoils a witness's reports of that day, a bribe its reports for that troop, and a tall tale
   all of its reports.
 - A claim is rescued if it stands now, and was knocked down earlier in the morning.
+- If both troops have a standing title, or neither has, they share the tree.
 - Each side has breath for four claims at once. Conceding one gives its breath back, and takes no
   turn.
+- A troop concedes one of its own claims, and so gives up the event behind it, at once and for good.
+  It admits one of the other side's claims by conceding what that attacks.
+- A concession also bars any sequel that takes the event for granted, such as the wormy nuts that
+  repaid a conceded favor. A sequel that had already been told stays until that morning ends. The
+  same kind of deed on another day isn't barred.
 - A hint lists the player's unused titles, and attacks on those of his claims that aren't knocked
   down, even if the player has to concede first to get the breath. After the ruling it lists none.
 - The howler opens each morning, and may reply once to each claim or rest. The sloth rules when the
   player rests and he has nothing to add.
-- A support is a claim of the player's that's a title, or that attacks one of his.
+- A support is a claim of the player's that's a title, or that attacks one of his. The weakest is the
+  one with the poorest evidence, among those that he has a working answer to. An answer works if it
+  brings the support lower and leaves him better off.
 - He makes no answer that leaves him worse off. He weighs the verdict first, then the titles and then
-  the other claims, so he may knock down a title of his own along with one of the player's.
+  the other claims, so he may contradict himself, and even bring down a title of his own, if he comes
+  out ahead.
 - He adds a title only when he has no answer and isn't winning. Of those that do him equal good, he
   prefers one that hasn't ended a morning knocked down, and then the firmest.
 - When he's out of breath, he concedes a fallen claim (the oldest event first, and titles last) if the
-  move that he'd then choose would change the verdict. He concedes a fallen title whenever he loses.
-- He accepts an offer to share unless he's winning, or would be after his next move. A refused offer
+  move that he'd then choose would change the verdict. He tries no other pair, even if one would do
+  better. He concedes a fallen title whenever he loses.
+- He accepts a plain `share` unless he's winning, or would be after his next move. A refused offer
   takes no turn.
 - A title that stands at a ruling is spent, and leaves the history. Agreeing to share spends none.
 - Reports fade after six days, or once nothing that they answer is left. New ones arrive each night,
   and the list is numbered afresh. A conceded report keeps its place until it fades, though each troop
   always has two titles that it may use.
 - After a ruling, the sloth says who would eat if both troops told all that no concession bars.
-- There's no last morning. The game ends at `quit` or the end of input, with exit code 0.
+- Without `--season` there's no last morning. Any game ends at `quit` or the end of input, with exit
+  code 0.
 - A file that isn't a saved game, or whose seed differs from `--seed`, is left alone (exit code 2).
   If the file can't be read or saved, the game stops (exit code 1). So it does at its next move if
   another sitting has changed the file, and until then it shows the game as it last saw it.
+- A saved game doesn't have to resist its owner, who can remove a concession by editing it with care.
+
+### In a season
+- The seven mornings, Monday to Sunday, have crops of 16, 20, 24, 32, 28, 24 and 16 figs. Each troop
+  starts with none, and needs at least 48. All seven are played, and then `next` is refused.
+- The bats take a fig for each claim that either troop makes, while any are left. Conceding brings
+  none back, and a bare tree doesn't end the argument.
+- A winner gets all that's left. By a ruling to share or a plain `share`, each troop gets half, and the
+  sloth eats any odd fig.
+- `share 5` asks for five of the figs that are left. His price is three quarters of them if the tree
+  would be his after his next move (or now, if he has none), half if it would be shared, and a quarter
+  if it would be the player's, rounded down. That move isn't made, so it costs no fig.
+- If he agrees, the morning counts as shared, no title is spent and he concedes nothing. Otherwise he
+  names his price, which takes no turn.
+- An offer has to leave each troop a fig, so a negative or huge number is refused like 0. Anything but
+  one whole number gets the usage, apart from the words that every command ignores, such as `with`.
+- A morning's division is shown as it ends, and by `figs`. `sloth` and a resumed game don't repeat it.
+- A saved season resumes as one, with or without `--season`. A file with no season is an endless game,
+  and `--season` leaves it alone (exit code 2).
+- A saved season is refused in the same way unless it has at most seven mornings, and one division for
+  each that has ended, which adds up to the crop and fits that morning's verdict.
