@@ -284,11 +284,12 @@ pub fn Debate.make_claim(edit self, report: Report, target: Letter?) {
   claim if succeeds { @reports() == (old self).reports() + [report] }
 
   if @refusal(report, target) is some(refusal) { fail refusal }
-  letter = @next_letter()
+  letter = @claims_made()
   @claims = marking_fallen(@claims + [Claim { letter, report }])
 }
 
-fn Debate.next_letter(self) -> Letter {
+// Counts this morning's claims, with those that have since been conceded.
+pub fn Debate.claims_made(self) -> Size {
   @claims.size + @concessions.count(concession => concession.morning == @morning())
 }
 
@@ -297,7 +298,7 @@ fn Debate.next_letter(self) -> Letter {
 pub fn Debate.is_sound(self) -> Bool {
   letters = @claims.map(made => made.letter)
   Set.of(letters).size == letters.size
-    and letters.all(letter => letter < @next_letter())
+    and letters.all(letter => letter < @claims_made())
     and Set.of(@reports().map(report => report.event)).size == letters.size
     and Troop.all.all(troop => @breath_of(troop) >= 0)
     and @concessions.all(concession => concession.event.day < concession.morning <= @morning())

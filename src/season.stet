@@ -1,0 +1,60 @@
+// A season's figs: what each morning's crop is, and who has eaten it. It reads the dispute, and has
+// no say in it.
+import json { Json }
+import ./debate { Debate, Verdict }
+import ./history { Troop }
+
+// No crop is larger than Thursday's.
+pub type Figs = Int where 0 <= it <= 32
+
+// From Monday to Sunday.
+pub const crops: [Figs; 7] = [16, 20, 24, 32, 28, 24, 16]
+
+// What a troop needs to last the dry months.
+pub const needed = 48
+
+// Who ate one morning's crop.
+pub data Division { capuchins: Figs, howlers: Figs, bats: Figs, sloth: Figs }
+
+pub type Season {
+  pub readonly divisions: List<Division>,  // One for each morning that has ended.
+}
+  // Every fig is accounted for.
+  claim @divisions.size <= crops.size and every at, eaten in @divisions {
+    eaten.capuchins + eaten.howlers + eaten.bats + eaten.sloth == crops[at]
+  }
+
+pub Season is Json
+
+pub fn Season.new() -> Season { Season { divisions: [] } }
+
+pub fn Season.is_over(self) -> Bool { @divisions.size == crops.size }
+
+pub fn Season.figs_of(self, troop: Troop) -> Int {
+  @divisions.sum(eaten => if troop == :capuchins { Int(eaten.capuchins) } else { eaten.howlers })
+}
+
+pub fn Season.will_last(self, troop: Troop) -> Bool { @figs_of(troop) >= needed }
+
+// The bats take a fig for each claim that has been made this morning, while any are left.
+fn taken_by_bats(court: Debate) -> Figs { min(court.claims_made(), crops[court.morning() - 1]) }
+
+// Returns what the bats have left of this morning's crop.
+pub fn figs_left(court: Debate) -> Figs { crops[court.morning() - 1] - taken_by_bats(court) }
+
+// A winner gets all that's left. Otherwise each troop gets half, and the sloth any odd fig.
+fn by_verdict(verdict: Verdict, left: Figs, bats: Figs) -> Division {
+  match verdict {
+    :won(:capuchins) => Division { capuchins: left, howlers: 0, bats, sloth: 0 }
+    :won(:howlers) => Division { capuchins: 0, howlers: left, bats, sloth: 0 }
+    :sharing => Division { capuchins: left / 2, howlers: left / 2, bats, sloth: left % 2 }
+  }
+}
+
+// Divides the crop of the morning that has just ended.
+pub fn Season.divide(edit self, court: Debate) {
+  require @divisions.size == court.earlier.size
+
+  verdict = court.ruling else panic("the morning has ended")
+  @divisions.push(by_verdict(verdict, figs_left(court), taken_by_bats(court)))
+}
