@@ -5,6 +5,7 @@ import ./debate { Claim, Debate, Fate, Letter, Verdict }
 import ./gossip
 import ./history { Event, Report, Troop }
 import ./rival
+import ./season { Season }
 
 // How a claim ended on an earlier morning. A title that stood has been paid in figs, and is spent.
 pub data Memory { report: Report, morning: Int, fate: Fate, is_spent: Bool }
@@ -12,8 +13,9 @@ pub data Memory { report: Report, morning: Int, fate: Fate, is_spent: Bool }
 pub type Game {
   pub readonly seed: Int,
   pub readonly court: Debate,
-  known: List<Report> = [],     // Both troops' reports, which stay the same all morning.
-  memories: List<Memory> = [],  // Oldest first.
+  known: List<Report> = [],             // Both troops' reports, which stay the same all morning.
+  memories: List<Memory> = [],          // Oldest first.
+  pub readonly season: Season? = none,  // None in an endless game.
 }
   // A concession binds its troop through every move, and from one morning to the next.
   claim every method { debate.honors_concessions(old @court, @court) }
@@ -46,10 +48,10 @@ pub type Happening =
 pub data Change { made: Claim, was: Fate?, now: Fate }
 
 // Why an action was refused, if it wasn't for a rule of the debate.
-pub type Mistake = no_such_report(Int) | morning_not_over
+pub type Mistake = no_such_report(Int) | morning_not_over | season_over
 
-pub fn start(seed: Int) -> (Game, List<Happening>) {
-  var game = Game { seed, court: Debate.new() }
+pub fn start(seed: Int, is_season: Bool = false) -> (Game, List<Happening>) {
+  var game = Game { seed, court: Debate.new(), season: if is_season { Season.new() } else { none } }
   happenings = game.dawn()
   (game, happenings)
 }
@@ -65,7 +67,10 @@ pub fn Game.is_sound(self) -> Bool {
     and reports.all(report => report.event.day < @court.morning())
     and Set.of(@known.map(report => report.event)).size == @known.size
     and @court.claims.all(made => @known.has(made.report))
+    and (@season?.fits(@court) else true)
 }
+
+pub fn Game.is_season_over(self) -> Bool { @season is some(figs) and figs.is_over() }
 
 // Returns how this report fared the last time that it was told, before this morning.
 pub fn Game.memory_of(self, report: Report) -> Memory? {
@@ -83,7 +88,7 @@ pub spec fn is_allowed(game: Game, action: Action) -> Bool {
       and debate.may_tell(game.court, game.reports_of(:capuchins)[number - 1], target)
     :concede(letter) => game.court.ruling is none and debate.owns(game.court, :capuchins, letter)
     :rest | :offer_truce => game.court.ruling is none
-    :next_morning => game.court.ruling is not none
+    :next_morning => game.court.ruling is not none and not game.is_season_over()
   }
 }
 
@@ -184,11 +189,16 @@ pub fn Game.play(edit self, action: Action) -> List<Happening> {
     :offer_truce => {
       if @court.ruling is not none { fail debate.Refusal.morning_over }
       is_accepted = rival.accepts_truce(@court, @howlers_move())
-      if is_accepted { @court.agree_to_share() }
+      if is_accepted {
+        @court.agree_to_share()
+        if edit @season is some(figs) { figs.divide(@court) }
+      }
+
       [:truce_offered(is_accepted)]
     }
     :next_morning => {
       if @court.ruling is none { fail Mistake.morning_not_over }
+      if @is_season_over() { fail Mistake.season_over }
       @remember()
       @court.next_morning()
       @dawn()
@@ -309,6 +319,7 @@ fn Game.close(edit self) -> List<Happening> {
   }
 
   @court.close()
+  if edit @season is some(figs) { figs.divide(@court) }
   happenings + [:ruled(@court.verdict())]
 }
 

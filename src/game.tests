@@ -193,3 +193,25 @@ test "the player can't speak of a favor that was conceded on an earlier morning"
   var game = Game { seed: 1, court, known: [ours(:cheated(:capuchins), :iguana, :saw)] }
   expect game.play(:tell(1, 1)) fails debate.Refusal.rests_on_conceded(_)
 }
+
+test "a season pays each of its seven mornings, and has no eighth" (seed: Int) {
+  var game = start(seed, is_season: true).0
+  for morning in 1..=7 {
+    if morning > 1 { _ = game.play(:next_morning) }
+    expect game.play(:next_morning) fails Mistake.morning_not_over
+    _ = game.play(:rest)
+    expect game.is_sound() and game.is_season_over() == (morning == 7)
+  }
+
+  expect game.play(:next_morning) fails Mistake.season_over
+  expect game.season is some(figs)
+    and figs.divisions.map(eaten => Int(eaten.howlers)) == [15, 19, 23, 31, 27, 23, 15]
+    and figs.figs_of(:capuchins) == 0
+}
+
+test "sharing halves what's left, whether it's ruled or agreed" {
+  var game = Game { ..level_game(), season: Season.new() }
+  _ = game.play(each(Action.rest, :offer_truce))
+  expect game.season is some(figs)
+    and figs.divisions == [season.Division { capuchins: 7, howlers: 7, bats: 2, sloth: 0 }]
+}

@@ -60,3 +60,55 @@ test "a saved game that no play could have led to is refused" {
     reason: "no play could have led to it",
   }
 }
+
+// Returns the file for a season in which he has won Monday, and then Tuesday.
+fn saved_season() -> Text {
+  var current = game.start(4, is_season: true).0
+  for line in ["rest", "next", "rest"] { _ = session.respond(edit current, line) }
+  json.encode(current)
+}
+
+const monday = `{"capuchins":0,"howlers":15,"bats":1,"sloth":0}`
+const tuesday = `{"capuchins":0,"howlers":19,"bats":1,"sloth":0}`
+const wednesday = `{"capuchins":0,"howlers":23,"bats":1,"sloth":0}`
+
+test "a saved season whose figs or mornings don't add up is refused" {
+  saved = saved_season()
+  expect load(saved)?.season is not none
+  (honest, forged) = each(
+    // The portions aren't the crop, or one is negative or huge.
+    (monday, `{"capuchins":0,"howlers":16,"bats":1,"sloth":0}`),
+    (monday, `{"capuchins":0,"howlers":17,"bats":-1,"sloth":0}`),
+    (monday, `{"capuchins":9223372036854775807,"howlers":15,"bats":1,"sloth":0}`),
+    // They don't go with the verdict, or with today's claims.
+    (monday, `{"capuchins":15,"howlers":0,"bats":1,"sloth":0}`),
+    (monday, `{"capuchins":0,"howlers":14,"bats":1,"sloth":1}`),
+    (tuesday, `{"capuchins":0,"howlers":18,"bats":2,"sloth":0}`),
+    // A morning that has ended is unpaid, or one that hasn't is paid.
+    (`,` + tuesday, ""),
+    (tuesday, tuesday + `,` + wednesday),
+    (`"ruling":{"won":"howlers"},`, ""),
+  )
+  expect saved.contains(honest)
+  expect load(saved.replace(honest, forged)) fails NotAGame { .. }
+}
+
+test "a saved season has no eighth morning" {
+  var current = game.start(4, is_season: true).0
+  for _ in 0..7 {
+    for line in ["rest", "next"] { _ = session.respond(edit current, line) }
+  }
+
+  saved = json.encode(current)
+  expect load(saved) == current
+  forged = saved
+    .replace(`"ruling":{"won":"howlers"},`, "")
+    .replace(`"earlier":[`, `"earlier":[{"won":"howlers"},`)
+  expect load(forged) fails NotAGame { .. }
+}
+
+test "an endless game's file has no season, like those from before there were any" {
+  saved = saved_morning()
+  expect not saved.contains("season")
+  expect load(saved) is some(current) and current.season is none
+}

@@ -58,3 +58,16 @@ pub fn Season.divide(edit self, court: Debate) {
   verdict = court.ruling else panic("the morning has ended")
   @divisions.push(by_verdict(verdict, figs_left(court), taken_by_bats(court)))
 }
+
+// Whether the divisions go with the dispute's mornings, one for each that has ended. It's for a
+// saved game, which may have been damaged.
+pub fn Season.fits(self, court: Debate) -> Bool {
+  var verdicts = copy court.earlier
+  if court.ruling is some(verdict) { verdicts.push(verdict) }
+  if court.morning() > crops.size or @divisions.size != verdicts.size { return false }
+  for at, eaten in @divisions {
+    if eaten != by_verdict(verdicts[at], crops[at] - eaten.bats, eaten.bats) { return false }
+  }
+
+  court.ruling is none or @divisions.last()?.bats == taken_by_bats(court)
+}

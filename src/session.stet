@@ -160,5 +160,6 @@ fn explain_mistake(mistake: Mistake) -> Text {
   match mistake {
     :no_such_report(number) => "You have no report {number}. Type `list` to see them."
     :morning_not_over => "The sloth hasn't ruled yet. Type `rest` if you've no more to say."
+    :season_over => "There are no more mornings."
   }
 }
