@@ -2,7 +2,7 @@
 import ./debate { Letter }
 import ./game { Action }
 
-pub type Command = act(Action) | list | hint | sum_up | concessions | help | quit
+pub type Command = act(Action) | list | hint | sum_up | concessions | figs | help | quit
 
 // `usage` shows how the command that the player seems to have meant is written.
 pub type Unclear = unknown | usage(Text)
@@ -10,7 +10,7 @@ pub type Unclear = unknown | usage(Text)
 // Words that make a command read well, and that mean nothing to the game.
 const fillers = ["with", "using", "on"]
 
-pub fn parse(line: Str) -> Command {
+pub fn parse(line: Str, is_season: Bool = false) -> Command {
   lowered = line.lower_ascii()
   words = lowered.words().filter(word => not fillers.has(word))
   [verb, ..] = words else fail Unclear.unknown
@@ -20,7 +20,7 @@ pub fn parse(line: Str) -> Command {
     "attack" => :act(parse_attack(operands) else fail Unclear.usage("attack A with 3"))
     "concede" => :act(parse_concession(operands) else fail Unclear.usage("concede B"))
     else => {
-      command = single_word(verb)
+      command = single_word(verb, is_season)
         else return :act(parse_title(words) else parse_attack(words) else fail Unclear.unknown)
       if not operands.is_empty() { fail Unclear.usage(verb) }
       command
@@ -28,7 +28,7 @@ pub fn parse(line: Str) -> Command {
   }
 }
 
-fn single_word(word: Str) -> Command? {
+fn single_word(word: Str, is_season: Bool) -> Command? {
   match word {
     "rest" | "pass" => :act(:rest)
     "share" => :act(:offer_truce)
@@ -37,6 +37,7 @@ fn single_word(word: Str) -> Command? {
     "hint" => :hint
     "sloth" => :sum_up
     "concessions" => :concessions
+    "figs" if is_season => :figs
     "help" | "?" => :help
     "quit" | "exit" => :quit
     else => none

@@ -24,3 +24,9 @@ test "a letter reads back as it's printed" {
     expect parse("concede {prose.letter_name(letter)}") == :act(:concede(letter))
   }
 }
+
+test "figs is only a command in a season" {
+  expect parse("Figs", is_season: true) == :figs
+  expect parse("figs 3", is_season: true) fails :usage("figs")
+  expect parse(each("figs", "figs 3")) fails :unknown
+}

@@ -11,21 +11,25 @@ import ./session
 data Options {
   file: cli.File?,  // keep the game in this file, and go on with it if it exists
   seed: Int?,       // generate a new game's history from this number
+  season: Bool,     // play a season of seven mornings, with figs at stake
 }
 
 Options is cli.Cli { file as "FILE", seed as "--seed N" }
 
 type OtherSeed { saved_seed: Int }
+type NotASeason {}
 
 // Returns the game, and what to print first.
-fn begin(earlier: Game?, seed: Int?) -> (Game, Text) {
+fn begin(earlier: Game?, seed: Int?, is_season: Bool) -> (Game, Text) {
   if earlier is some(current) {
     if seed is not none and seed != current.seed { fail OtherSeed { saved_seed: current.seed } }
+    if is_season and current.season is none { fail NotASeason {} }
     return (current, session.recap(current))
   }
 
-  (current, opening) = game.start(seed else Random.below(1_000_000))
-  text = session.introduction + narrator.narrate(current, opening) + session.prompt(current)
+  (current, opening) = game.start(seed else Random.below(1_000_000), is_season)
+  text =
+    session.introduction(current) + narrator.narrate(current, opening) + session.prompt(current)
   (current, text)
 }
 
@@ -40,7 +44,8 @@ fn show(text: Str, current: Game, edit file: SaveFile?) {
 
 fn play(options: Options) {
   var file: SaveFile? = if options.file is some(named) { saved.open(named.path()) } else { none }
-  (started, opening) = begin(if file is some(kept) { kept.load() } else { none }, options.seed)
+  earlier = if file is some(kept) { kept.load() } else { none }
+  (started, opening) = begin(earlier, options.seed, options.season)
   var current = started
   show(opening, current, edit file)
 
@@ -63,6 +68,7 @@ fn main() -> u8 {
         "figtree: that file isn't a saved game: {system.unquoted_line(failure.reason)}",
       )
       OtherSeed(other) => io.report(2, "figtree: that file's game has the seed {other.saved_seed}")
+      NotASeason(_) => io.report(2, "figtree: that file's game is endless, and not a season")
     }
   }
 

@@ -161,3 +161,74 @@ test "the README's example" with scenarios {
       """)
   })
 }
+
+test "a season shows its figs before each prompt, and after the tally" with scenarios {
+  with_game(() => {
+    played = run_command("--season --seed 4", input: "rest\nfigs\n").stdout
+    expect played.contains("for the rules.\n\nThis is a season of seven mornings.")
+    expect played.contains("Figs: 15 on the tree, 0 yours, 0 theirs. Each troop needs 48.\n-- You")
+    expect played.ends_with("""
+      Mornings so far: 0 yours, 1 theirs, 0 shared.
+      Monday: 16 figs. You 0, they 15, bats 1, sloth 0.
+      Figs: 0 on the tree, 0 yours, 15 theirs. Each troop needs 48.
+      -- Type next for another dawn, or quit.
+      Monday: 16 figs. You 0, they 15, bats 1, sloth 0.
+      Tuesday: 20 figs.
+      Wednesday: 24 figs.
+      Thursday: 32 figs.
+      Friday: 28 figs.
+      Saturday: 24 figs.
+      Sunday: 16 figs.
+      Figs: 0 on the tree, 0 yours, 15 theirs. Each troop needs 48.
+      -- Type next for another dawn, or quit.
+      The sloth is already asleep. This was history 4.
+
+      """)
+  })
+}
+
+test "a saved season goes on as a season, with or without the option" with scenarios {
+  with_game(() => {
+    _ = run_command("whole --season --seed 4", input: first_morning)
+    _ = run_command("parts --season --seed 4")
+    arguments = each("parts", "parts --season")
+    for line in first_morning.lines() {
+      expect run_command(arguments, input: line).stdout.contains("Each troop needs 48.")
+    }
+
+    expect read_file("parts") == read_file("whole")
+  })
+}
+
+test "--season refuses an endless game, and a damaged season is refused too" with scenarios {
+  with_game(() => {
+    _ = run_command("endless --seed 4")
+    _ = run_command("damaged --season --seed 4", input: "rest\n")
+    good = read_file("damaged") else panic("it was saved")
+    write_file("damaged", good.replace(`"howlers":15`, `"howlers":14`))
+    (name, reason) = each(("endless", "not a season"), ("damaged", "isn't a saved game"))
+    saved = read_file(name)
+    refused = run_command("{name} --season", input: "rest\n")
+    expect refused.exit_code == 2 and refused.stdout == "" and refused.stderr.contains(reason)
+    expect read_file(name) == saved
+  })
+}
+
+test "two sittings that end the same morning pay it once" with scenarios {
+  with_game(() => {
+    _ = run_command("game --season --seed 4")
+    stale = start_command("game", has_terminal: true)
+    expect becomes_true(1s, () => stale.terminal_output().contains("You have 4 breaths"))
+    expect run_command("game", input: "rest\n").exit_code == 0
+    stale.type_text("rest\n")
+    expect stale.wait_for_exit(1s) == 1
+    expect run_command("game").stdout.contains("Figs: 0 on the tree, 0 yours, 15 theirs.")
+  })
+}
+
+test "whatever fails, a morning's end and its figs are saved together" with scenarios {
+  with_game(() => {
+    _ = run_command("game --season --seed 4")
+    check_all_or_nothing("game", input: "rest\n", reads: ["game"])
+  })
+}

@@ -1,6 +1,7 @@
 // Tells the player what has just happened.
 import ./debate { Claim, Fate }
 import ./game { Change, Game, Happening }
+import ./harvest
 import ./history { Angle, Report, Troop }
 import ./prose { capitalized, claim_name, letter_name, one_of, paragraph, weekday }
 import ./sloth
@@ -201,4 +202,5 @@ fn closing(current: Game) -> Text {
     + sloth.ruling(court)
     + sloth.hindsight(current.verdict_if_all_told())
     + sloth.tally(court)
+    + if current.season is some(figs) { harvest.crop(figs, court.morning()) } else { "" }
 }

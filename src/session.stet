@@ -2,12 +2,14 @@
 import ./command { Unclear }
 import ./debate { Refusal }
 import ./game { Game, Mistake }
+import ./harvest
 import ./hints
 import ./narrator
 import ./prose { letter_name, paragraph, weekday }
+import ./season
 import ./sloth
 
-pub const introduction = """
+const welcome = """
   THE FIG TREE DISPUTE
 
   You speak for the capuchins, and the old sloth is judge. To have the tree to
@@ -17,6 +19,18 @@ pub const introduction = """
 
 
   """
+
+const season_welcome = """
+  This is a season of seven mornings. Each troop needs {season.needed} figs to last the dry
+  months, and the bats take one for every claim that's made. Type `figs` to see
+  the crops, or `share 5` to ask for five figs and leave him the rest.
+
+
+  """
+
+pub fn introduction(current: Game) -> Text {
+  if current.season is none { welcome } else { welcome + season_welcome }
+}
 
 const help = """
   claim 3           Make report 3 your title to the tree. Just `3` will do.
@@ -55,11 +69,12 @@ pub fn respond(edit current: Game, line: Str) -> Text? {
 
   // Only a move that's allowed changes the game, so a refusal or a slip of the hand costs nothing.
   claim current == old current
-    or (command.parse(line) returns :act(action) and game.is_allowed(old current, action))
+    or (command.parse(line, (old current).season is not none) returns :act(action)
+      and game.is_allowed(old current, action))
 
   if line.is_blank() { return prompt(current) }
   reply = {
-    try obey(edit current, command.parse(line))
+    try obey(edit current, command.parse(line, current.season is not none))
   } catch e {
     paragraph(match e {
       Unclear(unclear) => explain_unclear(unclear)
@@ -81,6 +96,7 @@ fn obey(edit current: Game, order: command.Command) -> Text? {
     :hint => hints.suggestions(current.court, current.reports_of(:capuchins))
     :sum_up => summary(current)
     :concessions => concessions(current)
+    :figs => harvest.all_crops(current.season else panic("it's only a command in a season"))
     :help => help
     :quit => none
   }
@@ -91,8 +107,18 @@ pub fn recap(current: Game) -> Text {
   "{narrator.heading(current)}{narrator.reports(current)}\n{summary(current)}{prompt(current)}"
 }
 
-// Says what the player can do now, as a whole line.
+// Says what the player can do now, as a whole line. In a season, the figs come before it.
 pub fn prompt(current: Game) -> Text {
+  figs = current.season else return next_step(current)
+  harvest.score(figs, current.court)
+    + if figs.is_over() {
+      "-- The season is over. {harvest.outcome(figs)} Type quit.\n"
+    } else {
+      next_step(current)
+    }
+}
+
+fn next_step(current: Game) -> Text {
   if current.court.ruling is not none { return "-- Type next for another dawn, or quit.\n" }
   yours = current.court.breath_of(:capuchins)
   his = current.court.breath_of(:howlers)

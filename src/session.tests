@@ -87,3 +87,24 @@ test "each command in the help is understood as what it says" {
     :quit,
   ]
 }
+
+test "after Sunday, the prompt says who will last, and the player can only look" {
+  var current = game.start(4, is_season: true).0
+  for _ in 0..7 {
+    for line in ["rest", "next"] { _ = reply(edit current, line) }
+  }
+
+  ending = """
+    Figs: 0 on the tree, 0 yours, 153 theirs. Each troop needs 48.
+    -- The season is over. Only their troop will last the dry months. Type quit.
+
+    """
+  expect reply(edit current, "next") == "There are no more mornings.\n" + ending
+  for move in ["1", "concede a", "rest", "share"] {
+    expect reply(edit current, move) == "The sloth has ruled on this morning.\n" + ending
+  }
+
+  for look in ["", "list", "hint", "sloth", "concessions", "figs", "help"] {
+    expect reply(edit current, look).ends_with(ending)
+  }
+}
