@@ -19,6 +19,8 @@ pub fn parse(line: Str, is_season: Bool = false) -> Command {
     "claim" => :act(parse_title(operands) else fail Unclear.usage("claim 3"))
     "attack" => :act(parse_attack(operands) else fail Unclear.usage("attack A with 3"))
     "concede" => :act(parse_concession(operands) else fail Unclear.usage("concede B"))
+    "share" if is_season and not operands.is_empty() =>
+      :act(parse_offer(operands) else fail Unclear.usage("share 5"))
     else => {
       command = single_word(verb, is_season)
         else return :act(parse_title(words) else parse_attack(words) else fail Unclear.unknown)
@@ -59,6 +61,16 @@ fn parse_attack(words: [Str]) -> Action? {
 fn parse_concession(words: [Str]) -> Action? {
   [letter] = words else return none
   :concede(try parse_letter(letter))
+}
+
+// A whole number that's too long for an Int is still an offer, and is refused as any other would be
+// that's outside the crop.
+fn parse_offer(words: [Str]) -> Action? {
+  [number] = words else return none
+  if number.to_int() is some(asked) { return :ask_for_figs(asked) }
+  digits = number.strip_prefix("-") else number.trim_prefix("+")
+  if digits.is_empty() or not digits.bytes.all(byte => byte.is_digit()) { return none }
+  :ask_for_figs(if number.starts_with("-") { Int.min_value() } else { Int.max_value() })
 }
 
 // A morning has far fewer claims than two letters can name, so a longer word is a mistyped command.

@@ -30,3 +30,12 @@ test "figs is only a command in a season" {
   expect parse("figs 3", is_season: true) fails :usage("figs")
   expect parse(each("figs", "figs 3")) fails :unknown
 }
+
+test "in a season, share may take one whole number" {
+  expect parse("share", is_season: true) == :act(:offer_truce)
+  expect parse("Share 5", is_season: true) == :act(:ask_for_figs(5))
+  expect parse("share -5", is_season: true) == :act(:ask_for_figs(-5))
+  unclear = each("x", "5 6", "5 figs", "2.5", "1e3", "-", "-+5", "99999999999999999999x")
+  expect parse("share {unclear}", is_season: true) fails :usage("share 5")
+  expect parse("share 5") fails :usage("share")
+}

@@ -5,7 +5,7 @@ import ./debate { Claim, Debate, Fate, Letter, Verdict }
 import ./gossip
 import ./history { Event, Report, Troop }
 import ./rival
-import ./season { Season }
+import ./season { Figs, Season }
 
 // How a claim ended on an earlier morning. A title that stood has been paid in figs, and is spent.
 pub data Memory { report: Report, morning: Int, fate: Fate, is_spent: Bool }
@@ -32,6 +32,7 @@ pub type Action =
   | concede(Letter)
   | rest
   | offer_truce
+  | ask_for_figs(Int)
   | next_morning
 
 // What an action led to, for the narrator. `target` is as it was before the attack, and `changes`
@@ -42,13 +43,19 @@ pub type Happening =
   | conceded(made: Claim, changes: List<Change>)
   | howler_silent
   | truce_offered(is_accepted: Bool)
+  | bargained(asked: Figs, left: Figs, price: Figs, is_accepted: Bool)
   | ruled(Verdict)
 
 // `was` is none for a claim that has just been made.
 pub data Change { made: Claim, was: Fate?, now: Fate }
 
 // Why an action was refused, if it wasn't for a rule of the debate.
-pub type Mistake = no_such_report(Int) | morning_not_over | season_over
+pub type Mistake =
+  | no_such_report(Int)
+  | morning_not_over
+  | season_over
+  | not_a_season
+  | lopsided_offer
 
 pub fn start(seed: Int, is_season: Bool = false) -> (Game, List<Happening>) {
   var game = Game { seed, court: Debate.new(), season: if is_season { Season.new() } else { none } }
@@ -88,6 +95,10 @@ pub spec fn is_allowed(game: Game, action: Action) -> Bool {
       and debate.may_tell(game.court, game.reports_of(:capuchins)[number - 1], target)
     :concede(letter) => game.court.ruling is none and debate.owns(game.court, :capuchins, letter)
     :rest | :offer_truce => game.court.ruling is none
+    :ask_for_figs(asked) => game.season is not none
+      and game.court.ruling is none
+      and asked >= 1
+      and season.figs_left(game.court) - asked >= 1
     :next_morning => game.court.ruling is not none and not game.is_season_over()
   }
 }
@@ -99,7 +110,7 @@ spec fn heed_concessions(happenings: [Happening], before: Debate, now: Debate) -
     match happening {
       :conceded(made, _) => debate.is_conceded(now, made.report)
       :claimed(made, _, _) => not debate.is_barred(before, made.report)
-      :dawn | :howler_silent | :truce_offered(_) | :ruled(_) => true
+      :dawn | :howler_silent | :truce_offered(_) | :bargained(_, _, _, _) | :ruled(_) => true
     }
   }
 }
@@ -136,7 +147,7 @@ pub fn Game.play(edit self, action: Action) -> List<Happening> {
 
   // A troop is only given the tree on what stands, and the ruling that's announced is the one kept.
   claim if succeeds and @court.ruling is some(ruling) {
-    if @court.is_truce and action == :offer_truce {
+    if @court.is_truce and action is :offer_truce | :ask_for_figs(_) {
       ruling == :sharing
     } else {
       action == :rest and ruling == @court.verdict() and result.has(:ruled(ruling))
@@ -189,13 +200,10 @@ pub fn Game.play(edit self, action: Action) -> List<Happening> {
     :offer_truce => {
       if @court.ruling is not none { fail debate.Refusal.morning_over }
       is_accepted = rival.accepts_truce(@court, @howlers_move())
-      if is_accepted {
-        @court.agree_to_share()
-        if edit @season is some(figs) { figs.divide(@court) }
-      }
-
+      if is_accepted { @agree_to_share(none) }
       [:truce_offered(is_accepted)]
     }
+    :ask_for_figs(asked) => [@bargain(asked)]
     :next_morning => {
       if @court.ruling is none { fail Mistake.morning_not_over }
       if @is_season_over() { fail Mistake.season_over }
@@ -300,6 +308,24 @@ fn Game.howlers_turn(edit self) -> List<Happening>? {
   prove @known.has(move.report)
   proof fewer_unused(old @court, @court, @known)
   happenings
+}
+
+// He takes the offer if it leaves him his price, and otherwise nothing changes.
+fn Game.bargain(edit self, asked: Int) -> Happening {
+  if @season is none { fail Mistake.not_a_season }
+  if @court.ruling is not none { fail debate.Refusal.morning_over }
+  left = season.figs_left(@court)
+  if not season.can_ask(asked, left) { fail Mistake.lopsided_offer }
+
+  price = rival.price(@court, @howlers_move(), left)
+  is_accepted = left - asked >= price
+  if is_accepted { @agree_to_share(asked) }
+  :bargained(asked, left, price, is_accepted)
+}
+
+fn Game.agree_to_share(edit self, asked: Figs?) {
+  @court.agree_to_share()
+  if edit @season is some(figs) { figs.divide(@court, asked) }
 }
 
 fn Game.close(edit self) -> List<Happening> {

@@ -215,3 +215,32 @@ test "sharing halves what's left, whether it's ruled or agreed" {
   expect game.season is some(figs)
     and figs.divisions == [season.Division { capuchins: 7, howlers: 7, bats: 2, sloth: 0 }]
 }
+
+test "his price goes by the verdict after his next move, and an offer below it changes nothing" {
+  (his, yours, price) = each<(List<Report>, List<Report>, Int)>(
+    ([], [], 7),
+    ([theirs(:bare, :iguana)], [], 10),
+    ([], [ours(:repaid(:howlers), :coati)], 3),
+  )
+  var game = Game { ..level_game(), season: Season.new() }
+  game.known.append(his + yours)
+  if not yours.is_empty() { _ = game.play(:tell(2, 0)) }
+  left = 14 - yours.size
+  before = copy game
+  expect game.play(:ask_for_figs(left - price + 1))
+    == [:bargained(left - price + 1, left, price, false)]
+  expect game == before
+
+  expect game.play(:ask_for_figs(left - price)) == [:bargained(left - price, left, price, true)]
+  expect game.season is some(figs)
+    and figs.figs_of(:capuchins) == left - price
+    and figs.figs_of(:howlers) == price
+  expect game.court.ruling == :sharing and game.court.concessions.is_empty() and game.is_sound()
+  _ = game.play(:next_morning)
+  expect not game.memories.any(memory => memory.is_spent) and game.is_sound()
+}
+
+test "an endless game has no figs to ask for" {
+  var game = level_game()
+  expect game.play(:ask_for_figs(5)) fails Mistake.not_a_season
+}

@@ -28,6 +28,7 @@ pub fn any_action(current: Game, edit rng: random.Rng) -> Action {
 
   if roll <= 2 { return :concede(rng.below(8)) }
   if current.court.ruling is not none { return :next_morning }
+  if current.season is not none and rng.below(8) == 0 { return :ask_for_figs(rng.between(-1, 20)) }
   if roll == 4 { return :offer_truce }
   if roll == 3 { :rest } else { rng.choice(open_moves(current)) else :rest }
 }
@@ -80,8 +81,8 @@ pub fn Listener.hear(edit self, happening: Happening) {
       @conceded.push((made.report.troop, made.report.event))
       @said.retain(other => other.letter != made.letter)
     }
-    :howler_silent | :truce_offered(false) => {}
-    :truce_offered(true) => @end_morning(:sharing, spends_titles: false)
+    :howler_silent | :truce_offered(false) | :bargained(_, _, _, false) => {}
+    :truce_offered(true) | :bargained(_, _, _, true) => @end_morning(:sharing, spends_titles: false)
     :ruled(verdict) => {
       expect verdict == plain.verdict(@reports())
       @end_morning(verdict, spends_titles: true)
@@ -144,6 +145,10 @@ fn Listener.check_response(edit self, response: [Happening], his: [Report], is_r
     }
     :truce_offered(is_accepted) => {
       expect is_accepted == plain.would_share(said, allowed) and conceded is none
+    }
+    :bargained(asked, left, price, is_accepted) => {
+      expect plain.prices(said, allowed, left).has(price) and conceded is none
+      expect is_accepted == (left - asked >= price)
     }
     :ruled(verdict) => {
       // What he concedes in parting doesn't change the ruling.

@@ -16,6 +16,8 @@ pub fn narrate(current: Game, happenings: [Happening]) -> Text {
       :conceded(made, changes) => conceded(made, changes)
       :howler_silent => stage_note(one_of(silences, current.court.claims.size))
       :truce_offered(is_accepted) => truce(current, is_accepted)
+      :bargained(asked, left, price, is_accepted) =>
+        bargain(current, asked, left, price, is_accepted)
       :ruled(_) => closing(current)
     })
   }
@@ -193,6 +195,15 @@ fn truce(current: Game, is_accepted: Bool) -> Text {
   }
 
   offer + speech(:howlers, answer) + closing(current)
+}
+
+fn bargain(current: Game, asked: Int, left: Int, price: Int, is_accepted: Bool) -> Text {
+  offer = speech(:capuchins, "We'll take {asked} of the {left} figs, and leave you {left - asked}.")
+  if not is_accepted {
+    return offer + speech(:howlers, "Never! I'll take no fewer than {price}.")
+  }
+
+  offer + speech(:howlers, "Done!") + closing(current)
 }
 
 fn closing(current: Game) -> Text {

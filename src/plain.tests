@@ -143,3 +143,17 @@ pub fn would_share(said: List<Report>, replies: [Reply]) -> Bool {
     verdict(said.filter(report => report != reply.conceded) + [reply.report]) != :won(:howlers)
   })
 }
+
+// Returns what he may ask of the figs that are left, since any of these replies may be his next.
+pub fn prices(said: List<Report>, replies: [Reply], left: Int) -> List<Int> {
+  var ends = replies.map(reply => said.filter(report => report != reply.conceded) + [reply.report])
+  if ends.is_empty() { ends.push(said) }
+  ends.map(told => {
+    quarters = match verdict(told) {
+      :won(troop) => if troop == :howlers { 3 } else { 1 }
+      :sharing => 2
+    }
+
+    (left * quarters).floor_div(4)
+  })
+}

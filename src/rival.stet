@@ -2,6 +2,7 @@
 // nothing of the player's other reports.
 import ./debate { Claim, Debate, Letter, Verdict }
 import ./history { Event, Report }
+import ./season { Figs }
 import ./standing { Status }
 
 // A claim to make, as an attack on the target or, with none, as a title. If he's out of breath, he
@@ -250,12 +251,24 @@ pub fn choose(court: Debate, known: [Report], fell_before: [Event]) -> Move? {
   Move { ..move, concession: letter }
 }
 
+// Returns the verdict as it would be after his next move, or as it is if he has none.
+fn verdict_after(court: Debate, next_move: Move?) -> Verdict {
+  move = next_move else return court.verdict()
+  debate.verdict_on(conceding(court, move.concession).reports_with(move.report))
+}
+
 // He agrees to share unless the tree is his, or would be after his next move.
 pub fn accepts_truce(court: Debate, next_move: Move?) -> Bool {
-  if court.verdict() == :won(:howlers) { return false }
-  move = next_move else return true
-  kept = court.claims.filter(made => made.letter != move.concession).map(made => made.report)
-  debate.verdict_on(kept + [move.report]) != :won(:howlers)
+  court.verdict() != :won(:howlers) and verdict_after(court, next_move) != :won(:howlers)
+}
+
+// Returns the fewest figs that he'll settle for, of the `left` that are on the tree.
+pub fn price(court: Debate, next_move: Move?, left: Figs) -> Figs {
+  match verdict_after(court, next_move) {
+    :won(:howlers) => left * 3 / 4
+    :sharing => left / 2
+    :won(:capuchins) => left / 4
+  }
 }
 
 // Returns the title that he gives up for good when he has lost the morning.

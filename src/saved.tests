@@ -112,3 +112,14 @@ test "an endless game's file has no season, like those from before there were an
   expect not saved.contains("season")
   expect load(saved) is some(current) and current.season is none
 }
+
+test "a saved division is only uneven if the troops could have agreed on it" {
+  var current = game.start(4, is_season: true).0
+  for line in each(["share 4", ""], ["share 4", "next"]) { _ = session.respond(edit current, line) }
+  saved = json.encode(current)
+  expect load(saved) == current
+  honest = `{"capuchins":4,"howlers":11,"bats":1,"sloth":0}`
+  forged = each(monday, `{"capuchins":4,"howlers":10,"bats":1,"sloth":1}`)
+  expect saved.contains(honest)
+  expect load(saved.replace(honest, forged)) fails NotAGame { .. }
+}

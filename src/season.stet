@@ -51,12 +51,24 @@ fn by_verdict(verdict: Verdict, left: Figs, bats: Figs) -> Division {
   }
 }
 
-// Divides the crop of the morning that has just ended.
-pub fn Season.divide(edit self, court: Debate) {
+// An offer has to leave each troop at least one fig.
+pub fn can_ask(asked: Int, left: Figs) -> Bool { 1 <= asked < left }
+
+fn as_offered(asked: Figs, left: Figs, bats: Figs) -> Division {
+  Division { capuchins: asked, howlers: left - asked, bats, sloth: 0 }
+}
+
+// Divides the crop of the morning that has just ended. `asked` is the player's part, if the troops
+// have agreed on one.
+pub fn Season.divide(edit self, court: Debate, asked: Figs? = none) {
   require @divisions.size == court.earlier.size
 
   verdict = court.ruling else panic("the morning has ended")
-  @divisions.push(by_verdict(verdict, figs_left(court), taken_by_bats(court)))
+  left = figs_left(court)
+  bats = taken_by_bats(court)
+  @divisions.push(
+    if asked is some(part) { as_offered(part, left, bats) } else { by_verdict(verdict, left, bats) }
+  )
 }
 
 // Whether the divisions go with the dispute's mornings, one for each that has ended. It's for a
@@ -66,7 +78,12 @@ pub fn Season.fits(self, court: Debate) -> Bool {
   if court.ruling is some(verdict) { verdicts.push(verdict) }
   if court.morning() > crops.size or @divisions.size != verdicts.size { return false }
   for at, eaten in @divisions {
-    if eaten != by_verdict(verdicts[at], crops[at] - eaten.bats, eaten.bats) { return false }
+    left = crops[at] - eaten.bats
+
+    // The dispute doesn't record which of the earlier mornings were shared by agreement.
+    may_be_agreed = if at < court.earlier.size { verdicts[at] == :sharing } else { court.is_truce }
+    is_bargain = may_be_agreed and can_ask(eaten.capuchins, left) and eaten.sloth == 0
+    if not is_bargain and eaten != by_verdict(verdicts[at], left, eaten.bats) { return false }
   }
 
   court.ruling is none or @divisions.last()?.bats == taken_by_bats(court)

@@ -187,5 +187,7 @@ fn explain_mistake(mistake: Mistake) -> Text {
     :no_such_report(number) => "You have no report {number}. Type `list` to see them."
     :morning_not_over => "The sloth hasn't ruled yet. Type `rest` if you've no more to say."
     :season_over => "There are no more mornings."
+    :not_a_season => "Figs are only counted in a season."
+    :lopsided_offer => "Ask for at least one fig, and leave him at least one."
   }
 }

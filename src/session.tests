@@ -108,3 +108,11 @@ test "after Sunday, the prompt says who will last, and the player can only look"
     expect reply(edit current, look).ends_with(ending)
   }
 }
+
+test "an offer that would leave a troop no fig is refused, however far out it is" {
+  var current = game.start(4, is_season: true).0
+  line = "share {each("0", "15", "-1", "99999999999999999999", "-99999999999999999999")}"
+  expect reply(edit current, line).starts_with("Ask for at least one fig, and leave him at least")
+  _ = reply(edit current, "rest")
+  expect reply(edit current, line).starts_with("The sloth has ruled on this morning.")
+}

@@ -260,6 +260,14 @@ fn passages_for(edit heard: Listener, happening: Happening, current: Game) -> Li
       answer = if is_beaten { "When you had me beaten?" } else { "Hrrmph. The sunny side" }
       ["{offer} Howler: {answer}", closing(heard, current, is_truce: true)]
     }
+    :bargained(asked, left, price, is_accepted) => {
+      terms = "You: We'll take {asked} of the {left} figs, and leave you {left - asked}."
+      if not is_accepted {
+        return ["{terms} Howler: Never! I'll take no fewer than {price}."]
+      }
+
+      ["{terms} Howler: Done!", closing(heard, current, is_truce: true)]
+    }
     :ruled(_) => [closing(heard, current, is_truce: false)]
   }
 }
@@ -271,6 +279,7 @@ fn typed(action: Action) -> Text {
     :concede(letter) => "concede {letter_name(letter)}"
     :rest => "rest"
     :offer_truce => "share"
+    :ask_for_figs(asked) => "share {asked}"
     :next_morning => "next"
   }
 }
