@@ -46,6 +46,10 @@ test "bytes that aren't text are only a bad command" with scenarios {
   })
 }
 
+test "--help mentions --season" with scenarios {
+  with_game(() => { expect run_command("--help").stdout.contains("--season") })
+}
+
 test "a bad option exits with 2" with scenarios {
   with_game(() => { expect run_command("--seed fig").exit_code == 2 })
 }

@@ -62,6 +62,32 @@ const help = """
 
   """
 
+const endless_help = """
+
+  Start a new game with --season to play seven mornings with figs at stake.
+
+  """
+
+const season_help = """
+
+  In a season, you can also say:
+  share 5           Ask for five of the figs that are left, and offer him the
+                    rest. Each troop has to get at least one.
+  figs              Show all seven crops, and how each was divided.
+
+  The season lasts from Monday to Sunday, and each troop needs {season.needed} figs by then.
+  The bats take one from the morning's crop for each claim that either troop
+  makes, while any are left. Conceding brings none back. A winner gets all that's
+  left. By a ruling to share or a plain `share`, each troop gets half, and the
+  sloth eats any odd fig.
+
+  He takes a numbered offer if it leaves him his price, and the morning counts as
+  shared. Otherwise he names his price, which costs you nothing. It's three
+  quarters of what's left if the tree would be his after his next move, half if
+  it would be shared, and a quarter if it would be yours, rounded down.
+
+  """
+
 // Returns what to print, or none if the player is leaving.
 pub fn respond(edit current: Game, line: Str) -> Text? {
   // Whatever the player types, nobody gets a concession back.
@@ -97,7 +123,7 @@ fn obey(edit current: Game, order: command.Command) -> Text? {
     :sum_up => summary(current)
     :concessions => concessions(current)
     :figs => harvest.all_crops(current.season else panic("it's only a command in a season"))
-    :help => help
+    :help => help + if current.season is none { endless_help } else { season_help }
     :quit => none
   }
 }

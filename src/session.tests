@@ -10,14 +10,14 @@ fn any_line(edit rng: random.Rng) -> Text {
   match rng.below(12) {
     0 => "claim {number}"
     1 => "concede {letter}"
-    2 => prose.one_of(["rest", "next", "share"], number)
-    3 => prose.one_of(["list", "hint", "sloth", "concessions", "help", "", "eek"], number)
+    2 => prose.one_of(["rest", "next", "share", "share {rng.below(9)}"], number)
+    3 => prose.one_of(["list", "hint", "sloth", "concessions", "figs", "help", "", "eek"], number)
     else => "attack {letter} with {number}"
   }
 }
 
 test "every reply is whole lines that fit a terminal, and ends with a prompt" (seed: Int) {
-  var current = game.start(seed).0, rng = random.new(seed)
+  var current = game.start(seed, is_season: each(false, true)).0, rng = random.new(seed)
   for _ in 0..150 {
     text = reply(edit current, any_line(edit rng))
     expect text.ends_with("\n") and text.lines().all(line => line.size <= 80)
@@ -115,4 +115,14 @@ test "an offer that would leave a troop no fig is refused, however far out it is
   expect reply(edit current, line).starts_with("Ask for at least one fig, and leave him at least")
   _ = reply(edit current, "rest")
   expect reply(edit current, line).starts_with("The sloth has ruled on this morning.")
+}
+
+test "the help mentions --season, and in a season explains its commands" {
+  var endless = game.start(4).0, current = game.start(4, is_season: true).0
+  expect reply(edit endless, "help") == help + endless_help + prompt(endless)
+  expect endless_help.contains("--season")
+  expect reply(edit current, "help") == help + season_help + prompt(current)
+  entries = season_help.lines().filter(line => line.contains("   ") and not line.starts_with(" "))
+  expect entries.map(line => command.parse(line.cut_text("   ").0, is_season: true))
+    == [:act(:ask_for_figs(5)), :figs]
 }
