@@ -1,6 +1,7 @@
 // These tests run the real main on a simulated machine.
 import server/scenarios {
-  becomes_true, check_all_or_nothing, main_host, read_file, run_command, start_command, write_file,
+  CommandResult, becomes_true, check_all_or_nothing, main_host, read_file, run_command,
+  start_command, write_file,
 }
 
 fn with_game(scene: fn()) { scenarios.run(main, autostart: false, scene) }
@@ -234,5 +235,64 @@ test "whatever fails, a morning's end and its figs are saved together" with scen
   with_game(() => {
     _ = run_command("game --season --seed 4")
     check_all_or_nothing("game", input: "rest\n", reads: ["game"])
+  })
+}
+
+// Each of the tests below compares all that's printed with a transcript from the game's owner.
+const haggling: Str = embed "golden/haggling.txt"
+const three_prices: Str = embed "golden/three_prices.txt"
+const ruled_shared: Str = embed "golden/ruled_shared.txt"
+const plain_share: Str = embed "golden/plain_share.txt"
+const whole_season: Str = embed "golden/whole_season.txt"
+const season_resumed: Str = embed "golden/season_resumed.txt"
+const old_save_resumed: Str = embed "golden/old_save_resumed.txt"
+const old_save: Str = embed "golden/old_save.json"
+
+fn printing(stdout: Str) -> CommandResult { CommandResult { exit_code: 0, stdout } }
+
+test "he refuses an offer below his price, and takes one that meets it" with scenarios {
+  with_game(() => {
+    input = "share 0\nshare 15\nshare x\nshare 5\nshare 4\nshare 4\nnext\n"
+    expect run_command("--season --seed 4", input) == printing(haggling)
+  })
+}
+
+test "his price falls as the verdict turns against him" with scenarios {
+  with_game(() => {
+    input = "attack A with 4\nattack C with 6\nshare 7\nclaim 9\nshare 10\nshare 9\n"
+    expect run_command("--season --seed 19", input) == printing(three_prices)
+  })
+}
+
+test "his price looks a move ahead, and the sloth eats the odd fig" with scenarios {
+  with_game(() => {
+    input = "attack A with 5\nattack C with 9\nshare 5\nclaim 4\nattack G with 11\nrest\nfigs\n"
+    expect run_command("--season --seed 6", input) == printing(ruled_shared)
+  })
+}
+
+test "conceding brings no fig back, and a plain share halves the rest" with scenarios {
+  with_game(() => {
+    input = "attack A with 4\nattack C with 6\nclaim 9\nconcede E\nshare\n"
+    expect run_command("--season --seed 19", input) == printing(plain_share)
+  })
+}
+
+test "a whole season is played to its end, and resumed there" with scenarios {
+  with_game(() => {
+    input = "attack A with 4\nattack C with 6\nclaim 9\nrest\nnext\n"
+      + "share 5\nnext\nrest\nnext\nshare 8\nnext\nshare 7\nnext\nshare 6\nnext\nshare 4\nnext\n"
+    expect run_command("feud.json --season --seed 19", input) == printing(whole_season)
+    expect run_command("feud.json", input: "next\nrest\nfigs\n") == printing(season_resumed)
+  })
+}
+
+test "a file from before there were seasons is an endless game" with scenarios {
+  with_game(() => {
+    write_file("old.json", old_save)
+    refused = run_command("old.json --season", input: "rest\n")
+    expect refused.exit_code == 2 and refused.stdout == "" and refused.stderr.contains("season")
+    expect run_command("old.json", input: "figs\nshare 5\n") == printing(old_save_resumed)
+    expect read_file("old.json") == old_save
   })
 }
