@@ -244,3 +244,18 @@ test "an endless game has no figs to ask for" {
   var game = level_game()
   expect game.play(:ask_for_figs(5)) fails Mistake.not_a_season
 }
+
+test "a season's argument is the endless game's, move for move" (seed: Int) {
+  var game = start(seed, is_season: true).0, endless = start(seed).0, rng = random.new(seed)
+  while not game.is_season_over() {
+    action = any_action(game, edit rng)
+    happenings = game.play(action) catch _ { [] }
+    if action is not :ask_for_figs(_) {
+      expect (endless.play(action) catch _ { [] }) == happenings
+    } else if happenings is [:bargained(_, _, _, true)] {
+      endless.court.agree_to_share()
+    }
+
+    expect Game { ..game, season: none } == endless
+  }
+}
