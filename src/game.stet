@@ -23,6 +23,13 @@ pub type Game {
   claim every method {
     if debate.is_within_breath(old @court) { debate.is_within_breath(@court) }
   }
+  // Each morning that has ended has been paid once, and no other has. There's no eighth.
+  claim if @season is some(figs) {
+    @court.earlier.size < season.crops.size
+      and figs.divisions.size == @court.earlier.size + if @court.ruling is none { 0 } else { 1 }
+  }
+  // A morning's figs never change once it has been paid.
+  claim every method { season.keeps_payments(old @season, @season) }
 
 pub Game is Json { is_saved = true }
 
@@ -181,6 +188,26 @@ pub fn Game.play(edit self, action: Action) -> List<Happening> {
 
   claim if succeeds and action == :rest {
     ends_with_his_claim(result) or (old self).howlers_move() is none
+  }
+
+  // A move that ends a season's morning divides its crop by the verdict, or as was offered.
+  claim if succeeds and @court.ruling is not none and @season is some(figs) {
+    figs.divisions.last() is some(eaten)
+      and season.is_due(eaten, @court, if action is :ask_for_figs(asked) { asked } else { none })
+  }
+
+  // He takes an offer of figs exactly when it meets his price, and a refusal costs nothing.
+  claim if succeeds and action is :ask_for_figs(asked) {
+    left = season.figs_left(old @court)
+    foreseen = rival.verdict_after(old @court, (old self).howlers_move())
+    if rival.meets_price(left - asked, left, foreseen) {
+      result is [:bargained(_, _, _, true)]
+        and @court.is_truce
+        and @court.ruling == :sharing
+        and @court.concessions == old @court.concessions
+    } else {
+      result is [:bargained(_, _, _, false)] and self == old self
+    }
   }
 
   match action {

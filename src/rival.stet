@@ -252,7 +252,12 @@ pub fn choose(court: Debate, known: [Report], fell_before: [Event]) -> Move? {
 }
 
 // Returns the verdict as it would be after his next move, or as it is if he has none.
-fn verdict_after(court: Debate, next_move: Move?) -> Verdict {
+pub fn verdict_after(court: Debate, next_move: Move?) -> Verdict {
+  claim result == match next_move {
+    none => court.verdict()
+    some(move) => debate.verdict_on(conceding(court, move.concession).reports_with(move.report))
+  }
+
   move = next_move else return court.verdict()
   debate.verdict_on(conceding(court, move.concession).reports_with(move.report))
 }
@@ -262,8 +267,19 @@ pub fn accepts_truce(court: Debate, next_move: Move?) -> Bool {
   court.verdict() != :won(:howlers) and verdict_after(court, next_move) != :won(:howlers)
 }
 
+// Whether this part of the figs that are left meets his price. Rounding down lets him take a part
+// that's short of his quarters by less than a fig.
+pub spec fn meets_price(part: Int, left: Int, verdict: Verdict) -> Bool {
+  quarters = if verdict == :won(:howlers) { 3 } else if verdict == :sharing { 2 } else { 1 }
+  4 * (part + 1) > quarters * left
+}
+
 // Returns the fewest figs that he'll settle for, of the `left` that are on the tree.
 pub fn price(court: Debate, next_move: Move?, left: Figs) -> Figs {
+  claim every part: Int {
+    (part >= result) == meets_price(part, left, verdict_after(court, next_move))
+  }
+
   match verdict_after(court, next_move) {
     :won(:howlers) => left * 3 / 4
     :sharing => left / 2

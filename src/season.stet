@@ -26,6 +26,32 @@ pub type Season {
 
 pub Season is Json
 
+// Whether a season is still a season and an endless game still endless, and each morning that had
+// been paid is still paid the same.
+pub spec fn keeps_payments(before: Season?, now: Season?) -> Bool {
+  earlier = before else return now is none
+  now is some(later)
+    and earlier.divisions.size <= later.divisions.size
+    and every at, eaten in earlier.divisions { later.divisions[at] == eaten }
+}
+
+// Whether the morning's crop went where the rules say. `asked` is the player's part, if the troops
+// agreed on one.
+pub spec fn is_due(eaten: Division, court: Debate, asked: Int?) -> Bool {
+  crop = crops.get(court.earlier.size) else return false
+  eaten.bats == min(court.claims_made(), crop)
+    and eaten.capuchins + eaten.howlers + eaten.bats + eaten.sloth == crop
+    and match asked {
+      some(part) => eaten.capuchins == part and eaten.sloth == 0
+      none => match court.ruling {
+        some(:won(:capuchins)) => eaten.howlers == 0 and eaten.sloth == 0
+        some(:won(:howlers)) => eaten.capuchins == 0 and eaten.sloth == 0
+        some(:sharing) => eaten.capuchins == eaten.howlers and eaten.sloth <= 1
+        none => false
+      }
+    }
+}
+
 pub fn Season.new() -> Season { Season { divisions: [] } }
 
 pub fn Season.is_over(self) -> Bool { @divisions.size == crops.size }
@@ -40,7 +66,11 @@ pub fn Season.will_last(self, troop: Troop) -> Bool { @figs_of(troop) >= needed 
 fn taken_by_bats(court: Debate) -> Figs { min(court.claims_made(), crops[court.morning() - 1]) }
 
 // Returns what the bats have left of this morning's crop.
-pub fn figs_left(court: Debate) -> Figs { crops[court.morning() - 1] - taken_by_bats(court) }
+pub fn figs_left(court: Debate) -> Figs {
+  claim result == max(crops[court.earlier.size] - court.claims_made(), 0)
+
+  crops[court.morning() - 1] - taken_by_bats(court)
+}
 
 // A winner gets all that's left. Otherwise each troop gets half, and the sloth any odd fig.
 fn by_verdict(verdict: Verdict, left: Figs, bats: Figs) -> Division {
@@ -71,12 +101,11 @@ pub fn Season.divide(edit self, court: Debate, asked: Figs? = none) {
   )
 }
 
-// Whether the divisions go with the dispute's mornings, one for each that has ended. It's for a
-// saved game, which may have been damaged.
+// Whether each division could have followed from its morning's dispute. It's for a saved game,
+// which may have been damaged.
 pub fn Season.fits(self, court: Debate) -> Bool {
   var verdicts = copy court.earlier
   if court.ruling is some(verdict) { verdicts.push(verdict) }
-  if court.morning() > crops.size or @divisions.size != verdicts.size { return false }
   for at, eaten in @divisions {
     left = crops[at] - eaten.bats
 

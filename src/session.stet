@@ -93,6 +93,9 @@ pub fn respond(edit current: Game, line: Str) -> Text? {
   // Whatever the player types, nobody gets a concession back.
   claim debate.honors_concessions(old current.court, current.court)
 
+  // Nor does a morning that has been paid ever change.
+  claim season.keeps_payments(old current.season, current.season)
+
   // Only a move that's allowed changes the game, so a refusal or a slip of the hand costs nothing.
   claim current == old current
     or (command.parse(line, (old current).season is not none) returns :act(action)
