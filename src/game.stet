@@ -234,7 +234,7 @@ pub fn Game.play(edit self, action: Action) -> List<Happening> {
     :next_morning => {
       if @court.ruling is none { fail Mistake.morning_not_over }
       if @is_season_over() { fail Mistake.season_over }
-      @remember()
+      remember(edit @memories, @court)
       @court.next_morning()
       @dawn()
     }
@@ -376,23 +376,52 @@ fn Game.close(edit self) -> List<Happening> {
   happenings + [:ruled(@court.verdict())]
 }
 
-fn Game.remember(edit self) {
-  morning = @court.morning()
-  @memories.retain(memory => memory.morning > morning - gossip.days_remembered)
-  for at, fate in @court.fates() {
-    report = @court.claims[at].report
-    is_spent = not @court.is_truce and report.is_title() and fate is :stands | :rescued
-    @memories.push(Memory { report, morning, fate, is_spent })
+fn remember(edit memories: List<Memory>, court: Debate) {
+  morning = court.morning()
+  memories.retain(memory => memory.morning > morning - gossip.days_remembered)
+  for at, fate in court.fates() {
+    report = court.claims[at].report
+    is_spent = not court.is_truce and report.is_title() and fate is :stands | :rescued
+    memories.push(Memory { report, morning, fate, is_spent })
   }
+}
+
+// Returns both troops' reports after the night's news.
+fn known_at_dawn(known: [Report], memories: [Memory], court: Debate, seed: Int) -> List<Report> {
+  used_up = gossip.UsedUp {
+    conceded: court.concessions.map(concession => concession.event),
+    spent: memories.filter(memory => memory.is_spent).map(memory => memory.report.event),
+  }
+
+  gossip.overnight(known, used_up, court.morning(), seed)
 }
 
 // The night's news arrives, and the howler opens the dispute.
 fn Game.dawn(edit self) -> List<Happening> {
-  used_up = gossip.UsedUp {
-    conceded: @court.concessions.map(concession => concession.event),
-    spent: @memories.filter(memory => memory.is_spent).map(memory => memory.report.event),
-  }
-
-  @known = gossip.overnight(@known, used_up, @court.morning(), @seed)
+  @known = known_at_dawn(@known, @memories, @court, @seed)
   [Happening.dawn] + (@howlers_turn() else [:howler_silent])
+}
+
+// A season opens just as the endless game does.
+pub proof fn starts_alike(seed: Int) {
+  claim if start(seed, is_season: true) returns (game, opening) and start(seed) returns endless {
+    (Game { ..game, season: none }, opening) == endless
+  }
+}
+
+// Makes the same move in a season and in the endless game. It's only for its claim, that figs never
+// sway the argument.
+pub fn plays_alike(take game: Game, action: Action) -> Bool {
+  require action is not :ask_for_figs(_) and not game.is_season_over()
+  claim result
+
+  var endless = Game { ..game, season: none }
+  prove game.howlers_move() == endless.howlers_move()
+  with_figs = game.play(action) catch _ { [] }
+  without = endless.play(action) catch _ { [] }
+  prove game.memories == endless.memories by { cases action }
+  prove game.known == endless.known by { cases action }
+  prove game.court == endless.court by { cases action }
+  prove with_figs == without by { cases action }
+  with_figs == without and Game { ..game, season: none } == endless
 }
