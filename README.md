@@ -6,12 +6,24 @@ attack his by their fact, their witness or their relevance. He answers your weak
 old sloth sums up what stands. You can win, concede points for good, or end up sharing.
 
     stet build
-    tmp/main                  # a new game, which isn't saved
-    tmp/main feud.json        # a game that's saved after every move, and resumed from that file
-    tmp/main --seed 4         # the same history every time
+    tmp/main --season            # a season of seven mornings, with figs at stake
+    tmp/main --season feud.json  # one that's saved after every move, and resumed from that file
+    tmp/main                     # an endless game with no figs, which can have a file too
+    tmp/main --season --seed 4   # the same history every time
 
-Type `help` for the commands and rules, and `hint` if you're stuck. With `--seed 4`, after your
-troop's numbered reports, the game begins like this:
+In a season, each troop needs 48 figs by Sunday to last the dry months. The bats take one from the
+morning's crop for every claim that's made, and the winner gets what's left, so it can pay to settle
+early. `share 5` asks for five figs and offers him the rest, and the better your case, the lower his
+price. `figs` shows the crops. With `--season --seed 4`, haggling goes like this:
+
+    Figs: 15 on the tree, 0 yours, 0 theirs. Each troop needs 48.
+    -- You have 4 breaths, and he has 3. Claim, attack, concede, share or rest.
+    share 5
+    You:     We'll take 5 of the 15 figs, and leave you 10.
+    Howler:  Never! I'll take no fewer than 11.
+
+Type `help` for the commands and rules, and `hint` if you're stuck. The argument is the same in both
+kinds of game. With `--seed 4`, after your troop's numbered reports, it begins like this:
 
     Howler:  HOO-HOO-HOOO! The tree is ours! On Friday we made the first visit to
              the tree. The coati glimpsed it.
@@ -53,6 +65,15 @@ The proofs are about calls that return. They don't rule out a panic.
   fallen claim, and only for a move that makes the verdict better. He plays the move that he chose,
   and concedes a fallen title when he loses. What counts as a support, and how he weighs titles and
   other claims to tell whether an answer works, are only tested.
+- **The figs.** A season has at most seven mornings. Each that has ended has one division, whose four
+  portions add up to its crop and aren't negative, and no line that the player types changes it. The
+  bats get a fig for each claim while any are left, and the rest goes by the verdict, or as was
+  offered. The crops' sizes, counting the claims, the troops' totals and who lasts are only tested.
+- **Offers.** He takes a numbered offer exactly when it leaves each troop a fig and meets his price.
+  The morning then ends by agreement, and he concedes nothing. An offer that he turns down changes
+  nothing. The price that he names, and that an agreement spends no title, are only tested.
+- **Figs never sway the argument.** A season opens as the endless game does. Until it's over, each
+  move but a numbered offer leads to the same claims, concessions, rulings and reports in both.
 - **Saving.** With a save file, the function that shows the opening and each reply prints nothing
   until its save has succeeded. What the file then holds is only tested.
 
@@ -60,7 +81,8 @@ The proofs are about calls that return. They don't rule out a panic.
 - Each move of the howler's goes through the same check as the player's. If one were refused, the
   game would stop with a panic.
 - A saved game is refused if it has a claim of a conceded event, or if its letters, breath, days,
-  reports or ruling don't fit together. A forged file that passes those checks is believed.
+  reports or ruling don't fit together. So is a season whose figs or mornings don't add up, or whose
+  divisions don't go with the verdicts. A forged file that passes those checks is believed.
 
 ## What's only tested
 - Whole random games are followed by a separate, plain judge (src/listener.tests). It checks rescues,
@@ -70,6 +92,9 @@ The proofs are about calls that return. They don't rule out a panic.
   and when he should concede for breath.
 - The lines that the player reads are checked against that judge (src/transcript.tests): stage notes,
   taunts, the sloth's summaries and circles, rulings, hindsight and the tally.
+- Whole seasons are followed by a plain ledger (src/ledger.tests), which checks the figs that the
+  player is shown. The plain model of the howler checks each price. The owner's own transcripts are
+  in src/golden/, and are matched word for word.
 - Which report attacks which, and which rests on which, is tested for every pair of kinds of deed.
 - In random games, each hint is compared with the moves that the rules allow. In random histories, no
   witness contradicts itself.
