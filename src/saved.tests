@@ -14,7 +14,7 @@ fn play_on(edit current: Game) {
 }
 
 test "a saved game with one digit changed is refused, or can be played on" (seed: u8, choice: Int) {
-  var current = game.start(seed).0, rng = random.new(choice)
+  var current = game.start(seed, is_season: each(false, true)).0, rng = random.new(choice)
   for _ in 0..2 { play_on(edit current) }
   var contents = json.encode(current).into_bytes()
   expect load(contents) == current

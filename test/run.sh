@@ -23,3 +23,13 @@ for _ in $(seq 300); do printf '1\n2\n3\n4\na 5\na 6\nconcede b\nrest\nrest\nres
 echo concessions | "$PROGRAM" feud.json > out
 expect_text out '=== Morning 301'
 expect_text out 'you gave up saying that'
+
+# A season stops after Sunday, however long the player goes on, and is resumed as a season.
+"$PROGRAM" season.json --season --seed 2 < lines > out
+echo figs | "$PROGRAM" season.json > out
+expect_text out 'Sunday: 16 figs. You'
+expect_text out '-- The season is over.'
+
+# A very long number is only a bad offer.
+{ printf 'share '; head -c 20000000 /dev/zero | tr '\0' 9; } | "$PROGRAM" --season --seed 1 > out
+expect_text out 'Ask for at least one fig'
