@@ -1,7 +1,10 @@
 # Notes
 
 ## Open questions about the spec
-None.
+- **Should `undo` take back a concession?** Its ticket takes back any move, but rule 3 says that no
+  concession is forgotten, and the ticket doesn't name that rule. So rule 3 holds, and `undo` is
+  refused after `concede`, and after a move that the howler answered by conceding for breath. To allow
+  those, rule 3 would have to make an exception for a move that's taken back.
 
 ## Rules that must always hold
 1. A claim stands exactly when every attack on it has been knocked down by a standing claim.
@@ -15,6 +18,8 @@ None.
 8. He takes every valid numbered offer that meets his price, and none that doesn't.
 9. Figs never sway the argument: the same seed and moves bring the same claims, concessions and
    rulings as in the endless game.
+10. Once a move has been taken back, the game goes on exactly as if I had never made it.
+11. An `undo` that's refused changes nothing.
 
 ## Other rules
 - A claim is one witness's report of one event. Each troop knows only its own reports. No witness
@@ -62,6 +67,18 @@ None.
   If the file can't be read or saved, the game stops (exit code 1). So it does at its next move if
   another sitting has changed the file, and until then it shows the game as it last saw it.
 - A saved game doesn't have to resist its owner, who can remove a concession by editing it with care.
+
+### Taking a move back
+- `undo` takes back the player's last move of this morning and the howler's reply, with the figs that
+  they cost. It takes no turn, and can be used after any number of moves. A save file then holds the
+  game as it was before the move.
+- A move is a line that changed the game, so `undo` reaches past looks, refused lines and offers that
+  he turns down.
+- It goes back one move only. There's nothing to take back after an `undo`, at dawn or in a game that
+  has just been resumed. Once the morning has ended, it's refused as a move would be.
+- If either troop conceded in the last move, `undo` gets `That move brought a concession, and a
+  concession can't be taken back.` A later move can be taken back as usual.
+- Anything after the word gets the usage, even a word that other commands ignore, such as `with`.
 
 ### In a season
 - The seven mornings, Monday to Sunday, have crops of 16, 20, 24, 32, 28, 24 and 16 figs. Each troop
