@@ -5,6 +5,7 @@ import random
 import ./game { Action, Game, Happening }
 import ./listener { Listener }
 import ./session
+import ./sitting { Sitting }
 
 const week: List<(Text, Int)> = [
   ("Monday", 16),
@@ -70,7 +71,7 @@ fn Ledger.ending(self) -> Text {
 
 // Expects `figs` to list all seven crops, and the prompt after it to agree with the ledger.
 fn Ledger.check(self, current: Game) {
-  var looking = copy current
+  var looking = Sitting(current)
   shown = (session.respond(edit looking, "figs") else panic("it isn't quit")).lines()
   to_come = week[@lines.size..].map(((day, crop)) => "{day}: {crop} figs.")
   expect shown[..8].join("\n") == (@lines + to_come + [@score()]).join("\n")

@@ -6,6 +6,7 @@ import ./game { Game }
 import ./narrator
 import ./saved { SaveFile }
 import ./session
+import ./sitting { Sitting }
 
 // Argue with a howler monkey over who may eat from the fig tree.
 data Options {
@@ -46,16 +47,16 @@ fn play(options: Options) {
   var file: SaveFile? = if options.file is some(named) { saved.open(named.path()) } else { none }
   earlier = if file is some(kept) { kept.load() } else { none }
   (started, opening) = begin(earlier, options.seed, options.season)
-  var current = started
-  show(opening, current, edit file)
+  var sitting = Sitting(started)
+  show(opening, sitting.game, edit file)
 
   var input = io.stdin()
   while input.read_line() is some(line) {
-    reply = session.respond(edit current, line.utf8_lossy()) else break
-    show(reply, current, edit file)
+    reply = session.respond(edit sitting, line.utf8_lossy()) else break
+    show(reply, sitting.game, edit file)
   }
 
-  io.write_stdout("The sloth is already asleep. This was history {current.seed}.\n")
+  io.write_stdout("The sloth is already asleep. This was history {sitting.game.seed}.\n")
 }
 
 fn main() -> u8 {

@@ -1,16 +1,21 @@
 import random
 import ./session
+import ./sitting { Sitting }
 
 fn load(contents: [u8]) -> Game? {
   SaveFile { path: "game", seen: Snapshot { bytes: copy contents } }.load()
 }
 
+fn enter(edit current: Game, lines: [Str]) {
+  var sitting = Sitting(current)
+  for line in lines { _ = session.respond(edit sitting, line) }
+  current = sitting.game
+}
+
 fn play_on(edit current: Game) {
-  for line in [
+  enter(edit current, [
     "a 1", "2", "hint", "b 3", "concede b", "4", "c 5", "rest", "sloth", "rest", "next",
-  ] {
-    _ = session.respond(edit current, line)
-  }
+  ])
 }
 
 test "a saved game with one digit changed is refused, or can be played on" (seed: u8, choice: Int) {
@@ -28,9 +33,9 @@ test "a saved game with one digit changed is refused, or can be played on" (seed
 
 test "a saved claim that relies on a concession is refused" {
   var current = game.start(4).0
-  _ = session.respond(edit current, "7")
+  enter(edit current, ["7"])
   saved = json.encode(current)
-  _ = session.respond(edit current, "concede b")
+  enter(edit current, ["concede b"])
   concessions = json.encode(json.parse(json.encode(current)).at("court").at("concessions").tree())
   forged = saved.replace(`"concessions":[]`, `"concessions":` + concessions)
   expect load(forged) fails NotAGame { .. }
@@ -39,7 +44,7 @@ test "a saved claim that relies on a concession is refused" {
 // Returns the file for a morning on which he has claimed A, and the player has conceded B.
 fn saved_morning() -> Text {
   var current = game.start(4).0
-  for line in ["7", "concede b"] { _ = session.respond(edit current, line) }
+  enter(edit current, ["7", "concede b"])
   json.encode(current)
 }
 
@@ -64,7 +69,7 @@ test "a saved game that no play could have led to is refused" {
 // Returns the file for a season in which he has won Monday, and then Tuesday.
 fn saved_season() -> Text {
   var current = game.start(4, is_season: true).0
-  for line in ["rest", "next", "rest"] { _ = session.respond(edit current, line) }
+  enter(edit current, ["rest", "next", "rest"])
   json.encode(current)
 }
 
@@ -95,9 +100,7 @@ test "a saved season whose figs or mornings don't add up is refused" {
 
 test "a saved season has no eighth morning" {
   var current = game.start(4, is_season: true).0
-  for _ in 0..7 {
-    for line in ["rest", "next"] { _ = session.respond(edit current, line) }
-  }
+  for _ in 0..7 { enter(edit current, ["rest", "next"]) }
 
   saved = json.encode(current)
   expect load(saved) == current
@@ -115,7 +118,7 @@ test "an endless game's file has no season, like those from before there were an
 
 test "a saved division is only uneven if the troops could have agreed on it" {
   var current = game.start(4, is_season: true).0
-  for line in each(["share 4", ""], ["share 4", "next"]) { _ = session.respond(edit current, line) }
+  enter(edit current, each(["share 4", ""], ["share 4", "next"]))
   saved = json.encode(current)
   expect load(saved) == current
   honest = `{"capuchins":4,"howlers":11,"bats":1,"sloth":0}`

@@ -7,6 +7,7 @@ import ./hints
 import ./narrator
 import ./prose { letter_name, paragraph, weekday }
 import ./season
+import ./sitting { Sitting }
 import ./sloth
 
 const welcome = """
@@ -89,21 +90,21 @@ const season_help = """
   """
 
 // Returns what to print, or none if the player is leaving.
-pub fn respond(edit current: Game, line: Str) -> Text? {
+pub fn respond(edit sitting: Sitting, line: Str) -> Text? {
   // Whatever the player types, nobody gets a concession back.
-  claim debate.honors_concessions(old current.court, current.court)
+  claim debate.honors_concessions(old sitting.game.court, sitting.game.court)
 
   // Nor does a morning that has been paid ever change.
-  claim season.keeps_payments(old current.season, current.season)
+  claim season.keeps_payments(old sitting.game.season, sitting.game.season)
 
   // Only a move that's allowed changes the game, so a refusal or a slip of the hand costs nothing.
-  claim current == old current
-    or (command.parse(line, (old current).season is not none) returns :act(action)
-      and game.is_allowed(old current, action))
+  claim sitting == old sitting
+    or (command.parse(line, (old sitting).game.season is not none) returns :act(action)
+      and game.is_allowed(old sitting.game, action))
 
-  if line.is_blank() { return prompt(current) }
+  if line.is_blank() { return prompt(sitting.game) }
   reply = {
-    try obey(edit current, command.parse(line, current.season is not none))
+    try obey(edit sitting, command.parse(line, sitting.game.season is not none))
   } catch e {
     paragraph(match e {
       Unclear(unclear) => explain_unclear(unclear)
@@ -112,21 +113,21 @@ pub fn respond(edit current: Game, line: Str) -> Text? {
     })
   }
 
-  reply + prompt(current)
+  reply + prompt(sitting.game)
 }
 
-fn obey(edit current: Game, order: command.Command) -> Text? {
+fn obey(edit sitting: Sitting, order: command.Command) -> Text? {
   match order {
     :act(action) => {
-      happenings = current.play(action)
-      narrator.narrate(current, happenings)
+      happenings = sitting.play(action)
+      narrator.narrate(sitting.game, happenings)
     }
-    :list => narrator.reports(current)
-    :hint => hints.suggestions(current.court, current.reports_of(:capuchins))
-    :sum_up => summary(current)
-    :concessions => concessions(current)
-    :figs => harvest.all_crops(current.season else panic("it's only a command in a season"))
-    :help => help + if current.season is none { endless_help } else { season_help }
+    :list => narrator.reports(sitting.game)
+    :hint => hints.suggestions(sitting.game.court, sitting.game.reports_of(:capuchins))
+    :sum_up => summary(sitting.game)
+    :concessions => concessions(sitting.game)
+    :figs => harvest.all_crops(sitting.game.season else panic("it's only a command in a season"))
+    :help => help + if sitting.game.season is none { endless_help } else { season_help }
     :quit => none
   }
 }

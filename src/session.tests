@@ -1,6 +1,8 @@
 import random
 
-fn reply(edit current: Game, line: Str) -> Text {
+fn begin(seed: Int, is_season: Bool = false) -> Sitting { Sitting(game.start(seed, is_season).0) }
+
+fn reply(edit current: Sitting, line: Str) -> Text {
   respond(edit current, line) else panic("it isn't quit")
 }
 
@@ -17,7 +19,7 @@ fn any_line(edit rng: random.Rng) -> Text {
 }
 
 test "every reply is whole lines that fit a terminal, and ends with a prompt" (seed: Int) {
-  var current = game.start(seed, is_season: each(false, true)).0, rng = random.new(seed)
+  var current = begin(seed, is_season: each(false, true)), rng = random.new(seed)
   for _ in 0..150 {
     text = reply(edit current, any_line(edit rng))
     expect text.ends_with("\n") and text.lines().all(line => line.size <= 80)
@@ -26,22 +28,22 @@ test "every reply is whole lines that fit a terminal, and ends with a prompt" (s
 }
 
 test "a title that was conceded is refused the next morning" {
-  var current = game.start(1).0
-  reports = current.reports_of(:capuchins)
+  var current = begin(1)
+  reports = current.game.reports_of(:capuchins)
   at = reports.find_last_where(report => report.is_title()) else panic("there are titles")
   expect reply(edit current, "concessions").starts_with("Nobody has conceded anything yet.")
   _ = reply(edit current, "claim {at + 1}")
   expect reply(edit current, "concede b").contains("You may never rely on it again.")
-  while current.court.ruling is none { _ = reply(edit current, "rest") }
+  while current.game.court.ruling is none { _ = reply(edit current, "rest") }
   _ = reply(edit current, "next")
 
-  now_at = current.reports_of(:capuchins).find(reports[at]) else panic("it hasn't faded yet")
+  now_at = current.game.reports_of(:capuchins).find(reports[at]) else panic("it hasn't faded yet")
   expect reply(edit current, "claim {now_at + 1}").contains("You conceded that on Monday")
   expect reply(edit current, "concessions").starts_with("Morning 1: you gave up saying that on")
 }
 
 test "a hint numbers the player's own reports, and shows nothing of the howler's" {
-  var current = game.start(4).0
+  var current = begin(4)
   expect reply(edit current, "hint").lines() == [
     "4 attacks the witness of A.",
     "5 attacks the relevance of A.",
@@ -52,12 +54,12 @@ test "a hint numbers the player's own reports, and shows nothing of the howler's
 }
 
 test "a blank line only repeats the prompt" {
-  var current = game.start(4).0
-  expect reply(edit current, each("", "  ")) == prompt(current)
+  var current = begin(4)
+  expect reply(edit current, each("", "  ")) == prompt(current.game)
 }
 
 test "the sequel to a conceded favor is marked, and refused at once" {
-  var current = game.start(58).0
+  var current = begin(58)
   for line in ["claim 4", "concede b"] { _ = reply(edit current, line) }
   expect reply(edit current, "attack c with 6").starts_with("The howler hoots. That rests on")
   expect reply(edit current, "list").contains("[rests on what you CONCEDED on Monday]")
@@ -65,7 +67,7 @@ test "the sequel to a conceded favor is marked, and refused at once" {
 }
 
 test "after the ruling, a hint offers no moves" {
-  var current = game.start(4).0
+  var current = begin(4)
   _ = reply(edit current, "rest")
   expect reply(edit current, "hint").lines()
     == ["The sloth has ruled on this morning.", "-- Type next for another dawn, or quit."]
@@ -89,7 +91,7 @@ test "each command in the help is understood as what it says" {
 }
 
 test "after Sunday, the prompt says who will last, and the player can only look" {
-  var current = game.start(4, is_season: true).0
+  var current = begin(4, is_season: true)
   for _ in 0..7 {
     for line in ["rest", "next"] { _ = reply(edit current, line) }
   }
@@ -110,7 +112,7 @@ test "after Sunday, the prompt says who will last, and the player can only look"
 }
 
 test "an offer that would leave a troop no fig is refused, however far out it is" {
-  var current = game.start(4, is_season: true).0
+  var current = begin(4, is_season: true)
   line = "share {each("0", "15", "-1", "99999999999999999999", "-99999999999999999999")}"
   expect reply(edit current, line).starts_with("Ask for at least one fig, and leave him at least")
   _ = reply(edit current, "rest")
@@ -118,10 +120,10 @@ test "an offer that would leave a troop no fig is refused, however far out it is
 }
 
 test "the help mentions --season, and in a season explains its commands" {
-  var endless = game.start(4).0, current = game.start(4, is_season: true).0
-  expect reply(edit endless, "help") == help + endless_help + prompt(endless)
+  var endless = begin(4), current = begin(4, is_season: true)
+  expect reply(edit endless, "help") == help + endless_help + prompt(endless.game)
   expect endless_help.contains("--season")
-  expect reply(edit current, "help") == help + season_help + prompt(current)
+  expect reply(edit current, "help") == help + season_help + prompt(current.game)
   entries = season_help.lines().filter(line => line.contains("   ") and not line.starts_with(" "))
   expect entries.map(line => command.parse(line.cut_text("   ").0, is_season: true))
     == [:act(:ask_for_figs(5)), :figs]

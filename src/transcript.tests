@@ -8,6 +8,7 @@ import ./listener { Listener }
 import ./plain
 import ./prose { capitalized, letter_name, listed, weekday }
 import ./session
+import ./sitting { Sitting }
 
 // Expects the text to have each of these passages in turn, however its lines are broken, and to end
 // with the last.
@@ -288,13 +289,14 @@ fn typed(action: Action) -> Text {
 fn read_game(seed: Int, actions: Int) -> Text {
   var rng = random.new(seed), heard = Listener {}, transcript = ""
   (started, opening) = game.start(seed)
-  var current = started
+  var sitting = Sitting(started)
   for happening in opening { heard.hear(happening) }
   for _ in 0..actions {
-    action = listener.any_action(current, edit rng)
-    var twin = copy current
+    action = listener.any_action(sitting.game, edit rng)
+    var twin = copy sitting.game
     happenings = twin.play(action) catch _ { [] }
-    reply = session.respond(edit current, typed(action)) else panic("it isn't quit")
+    reply = session.respond(edit sitting, typed(action)) else panic("it isn't quit")
+    current = copy sitting.game
     expect current == twin
 
     var passages = List<Text>()
@@ -310,7 +312,7 @@ fn read_game(seed: Int, actions: Int) -> Text {
     // The sloth sums up in the same way when he's asked, and for a player who comes back.
     conclusion = if is_over { ruling(heard, current.court.is_truce) } else { brief(heard) }
     summary = "{in_full(heard)}{conclusion} {tally(heard)} {prompt(heard, current)}"
-    expect_passages(session.respond(edit current, "sloth") else panic("it isn't quit"), [summary])
+    expect_passages(session.respond(edit sitting, "sloth") else panic("it isn't quit"), [summary])
     expect_passages(session.recap(current), [summary])
   }
 
