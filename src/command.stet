@@ -2,7 +2,7 @@
 import ./debate { Letter }
 import ./game { Action }
 
-pub type Command = act(Action) | list | hint | sum_up | concessions | figs | help | quit
+pub type Command = act(Action) | undo | list | hint | sum_up | concessions | figs | help | quit
 
 // `usage` shows how the command that the player seems to have meant is written.
 pub type Unclear = unknown | usage(Text)
@@ -19,6 +19,8 @@ pub fn parse(line: Str, is_season: Bool = false) -> Command {
     "claim" => :act(parse_title(operands) else fail Unclear.usage("claim 3"))
     "attack" => :act(parse_attack(operands) else fail Unclear.usage("attack A with 3"))
     "concede" => :act(parse_concession(operands) else fail Unclear.usage("concede B"))
+    // Nothing may follow it, not even a filler.
+    "undo" => if lowered.words().count() == 1 { :undo } else { fail Unclear.usage("undo") }
     "share" if is_season and not operands.is_empty() =>
       :act(parse_offer(operands) else fail Unclear.usage("share 5"))
     else => {

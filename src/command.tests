@@ -9,6 +9,7 @@ test parse {
   "concede AA"         => :act(:concede(26))
   "REST"               => :act(:rest)
   "sloth"              => :sum_up
+  " Undo "             => :undo
 }
 
 test "a line that's unclear is refused, with an example if the verb is known" {
@@ -38,4 +39,9 @@ test "in a season, share may take one whole number" {
   unclear = each("x", "5 6", "5 figs", "2.5", "1e3", "-", "-+5", "99999999999999999999x")
   expect parse("share {unclear}", is_season: true) fails :usage("share 5")
   expect parse("share 5") fails :usage("share")
+}
+
+test "anything after undo gets its usage, even a filler" {
+  line = "undo {each("2", "a 3", "undo", "with", "on")}"
+  expect parse(line, is_season: each(false, true)) fails :usage("undo")
 }

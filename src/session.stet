@@ -7,7 +7,7 @@ import ./hints
 import ./narrator
 import ./prose { letter_name, paragraph, weekday }
 import ./season
-import ./sitting { Sitting }
+import ./sitting { Sitting, UndoRefusal }
 import ./sloth
 
 const welcome = """
@@ -40,6 +40,8 @@ const help = """
   rest              Say nothing. If he has nothing to add, the sloth rules.
   share             Offer to share. If he agrees, the morning ends and no title
                     is spent.
+  undo              Take back your last move of this morning, and his reply,
+                    unless either of you conceded a claim in it.
   next              Go on to the next dawn, after the ruling.
   list              Show your troop's reports.
   hint              Show which of them attack his claims.
@@ -97,8 +99,10 @@ pub fn respond(edit sitting: Sitting, line: Str) -> Text? {
   // Nor does a morning that has been paid ever change.
   claim season.keeps_payments(old sitting.game.season, sitting.game.season)
 
-  // Only a move that's allowed changes the game, so a refusal or a slip of the hand costs nothing.
+  // Only a move or an undo that's allowed changes the game, so a refusal costs nothing.
   claim sitting == old sitting
+    or (command.parse(line, (old sitting).game.season is not none) returns :undo
+      and (old sitting).may_undo())
     or (command.parse(line, (old sitting).game.season is not none) returns :act(action)
       and game.is_allowed(old sitting.game, action))
 
@@ -110,6 +114,7 @@ pub fn respond(edit sitting: Sitting, line: Str) -> Text? {
       Unclear(unclear) => explain_unclear(unclear)
       Refusal(refusal) => explain_refusal(refusal)
       Mistake(mistake) => explain_mistake(mistake)
+      UndoRefusal(refusal) => explain_undo_refusal(refusal)
     })
   }
 
@@ -121,6 +126,11 @@ fn obey(edit sitting: Sitting, order: command.Command) -> Text? {
     :act(action) => {
       happenings = sitting.play(action)
       narrator.narrate(sitting.game, happenings)
+    }
+    :undo => {
+      sitting.undo()
+      "The sloth wasn't listening anyway. Your last move is taken back.\n"
+        + sloth.brief(sitting.game.court)
     }
     :list => narrator.reports(sitting.game)
     :hint => hints.suggestions(sitting.game.court, sitting.game.reports_of(:capuchins))
@@ -219,5 +229,12 @@ fn explain_mistake(mistake: Mistake) -> Text {
     :season_over => "There are no more mornings."
     :not_a_season => "Figs are only counted in a season."
     :lopsided_offer => "Ask for at least one fig, and leave him at least one."
+  }
+}
+
+fn explain_undo_refusal(refusal: UndoRefusal) -> Text {
+  match refusal {
+    :no_move => "There's nothing to take back."
+    :concession_made => "That move brought a concession, and a concession can't be taken back."
   }
 }

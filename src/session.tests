@@ -9,11 +9,12 @@ fn reply(edit current: Sitting, line: Str) -> Text {
 fn any_line(edit rng: random.Rng) -> Text {
   letter = letter_name(rng.below(7))
   number = rng.below(14)
-  match rng.below(12) {
+  match rng.below(13) {
     0 => "claim {number}"
     1 => "concede {letter}"
     2 => prose.one_of(["rest", "next", "share", "share {rng.below(9)}"], number)
     3 => prose.one_of(["list", "hint", "sloth", "concessions", "figs", "help", "", "eek"], number)
+    4 => "undo"
     else => "attack {letter} with {number}"
   }
 }
@@ -81,6 +82,7 @@ test "each command in the help is understood as what it says" {
     :act(:concede(1)),
     :act(:rest),
     :act(:offer_truce),
+    :undo,
     :act(:next_morning),
     :list,
     :hint,
@@ -102,7 +104,7 @@ test "after Sunday, the prompt says who will last, and the player can only look"
 
     """
   expect reply(edit current, "next") == "There are no more mornings.\n" + ending
-  for move in ["1", "concede a", "rest", "share"] {
+  for move in ["1", "concede a", "rest", "share", "undo"] {
     expect reply(edit current, move) == "The sloth has ruled on this morning.\n" + ending
   }
 
@@ -127,4 +129,26 @@ test "the help mentions --season, and in a season explains its commands" {
   entries = season_help.lines().filter(line => line.contains("   ") and not line.starts_with(" "))
   expect entries.map(line => command.parse(line.cut_text("   ").0, is_season: true))
     == [:act(:ask_for_figs(5)), :figs]
+}
+
+test "a move can be made and taken back any number of times" {
+  var current = begin(4, is_season: each(false, true))
+  dawn = copy current
+  answer = reply(edit current, "attack A with 5")
+  for _ in 0..100 {
+    expect reply(edit current, "undo").starts_with("The sloth wasn't listening anyway.")
+    expect current == dawn
+    expect reply(edit current, "attack A with 5") == answer
+  }
+}
+
+test "undo gives no concession back, and says why" {
+  var current = begin(4)
+  for line in ["claim 7", "concede b"] { _ = reply(edit current, line) }
+  refusal = "That move brought a concession, and a concession can't be taken back.\n"
+  for _ in 0..2 {
+    expect reply(edit current, "undo") == refusal + prompt(current.game)
+  }
+
+  expect reply(edit current, "claim 7").contains("You conceded that on Monday")
 }

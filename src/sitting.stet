@@ -26,6 +26,12 @@ pub fn Sitting.play(edit self, action: Action) -> List<Happening> {
   happenings
 }
 
+pub spec fn Sitting.may_undo(self) -> Bool {
+  @game.court.ruling is none
+    and @before_move is some(before)
+    and before.court.concessions == @game.court.concessions
+}
+
 // Takes back the last move, and the howler's reply to it.
 pub fn Sitting.undo(edit self) {
   if @game.court.ruling is not none { fail Refusal.morning_over }
