@@ -247,6 +247,13 @@ const whole_season: Str = embed "golden/whole_season.txt"
 const season_resumed: Str = embed "golden/season_resumed.txt"
 const old_save_resumed: Str = embed "golden/old_save_resumed.txt"
 const old_save: Str = embed "golden/old_save.json"
+const undo_slip: Str = embed "golden/undo_slip.txt"
+const undo_figs: Str = embed "golden/undo_figs.txt"
+const undo_past_looks: Str = embed "golden/undo_past_looks.txt"
+const undo_rest: Str = embed "golden/undo_rest.txt"
+const undo_saved: Str = embed "golden/undo_saved.txt"
+const undo_resumed: Str = embed "golden/undo_resumed.txt"
+const undo_resumed_again: Str = embed "golden/undo_resumed_again.txt"
 
 fn printing(stdout: Str) -> CommandResult { CommandResult { exit_code: 0, stdout } }
 
@@ -294,5 +301,42 @@ test "a file from before there were seasons is an endless game" with scenarios {
     expect refused.exit_code == 2 and refused.stdout == "" and refused.stderr.contains("season")
     expect run_command("old.json", input: "figs\nshare 5\n") == printing(old_save_resumed)
     expect read_file("old.json") == old_save
+  })
+}
+
+test "a slip is taken back, with his reply" with scenarios {
+  with_game(() => {
+    input = "undo\nattack A with 5\nundo\nundo\nattack A with 6\n"
+    expect run_command("--seed 4", input) == printing(undo_slip)
+  })
+}
+
+test "undo puts the figs back on the tree, and goes back one move only" with scenarios {
+  with_game(() => {
+    input = "attack A with 4\nattack C with 6\nundo\nundo\nattack C with 6\n"
+    expect run_command("--season --seed 19", input) == printing(undo_figs)
+  })
+}
+
+test "undo reaches past looks and refusals, but not into a morning that has ended" with scenarios {
+  with_game(() => {
+    input =
+      "attack A with 6\nhint\nclaim 99\nshare\nshare 12\nundo 2\nundo\nshare 4\nundo\nnext\nundo\n"
+    expect run_command("--season --seed 4", input) == printing(undo_past_looks)
+  })
+}
+
+test "a rest is taken back like any other move" with scenarios {
+  with_game(() => {
+    expect run_command("--seed 4", input: "claim 7\nrest\nundo\n") == printing(undo_rest)
+  })
+}
+
+test "an undo is saved, and a resumed game has nothing to take back" with scenarios {
+  with_game(() => {
+    input = "attack A with 4\nclaim 9\nundo\n"
+    expect run_command("feud.json --season --seed 19", input) == printing(undo_saved)
+    expect run_command("feud.json", input: "undo\nattack C with 6\n") == printing(undo_resumed)
+    expect run_command("feud.json", input: "undo\n") == printing(undo_resumed_again)
   })
 }

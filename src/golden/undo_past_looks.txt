@@ -1,0 +1,113 @@
+THE FIG TREE DISPUTE
+
+You speak for the capuchins, and the old sloth is judge. To have the tree to
+yourselves, end the morning with a title to it standing, and none of the
+howler's. Type `claim 3` to make report 3 your title, or `attack A with 3` to
+use it against his claim A. Type `hint` if stuck, or `help` for the rules.
+
+This is a season of seven mornings. Each troop needs 48 figs to last the dry
+months, and the bats take one for every claim that's made. Type `figs` to see
+the crops, or `share 5` to ask for five figs and leave him the rest.
+
+=== Morning 1, Monday ===
+Mist lifts off the canopy. Something very loud clears its throat.
+
+What your troop has been told (* is a title to the tree):
+  1* Thu: You did them a favor by warning of a boa (iguana saw it).
+  2* Thu: You made the first visit to the tree (iguana glimpsed it).
+  3  Thu: The tree was heavy with figs (macaw saw it).
+  4  Fri: The coati took their bribe of mangoes (toucan glimpsed it).
+  5  Fri: The tree was bare, and not worth a visit (iguana heard of it).
+  6  Fri: The coati slept from dawn to dusk (iguana heard of it).
+  7* Fri: They promised you the tree (agouti saw it).
+  8  Sat: The macaw took their bribe of grubs (agouti saw it).
+  9  Sat: The agouti was caught telling a tall tale (toucan saw it).
+ 10  Sat: They let you off your promise (coati heard of it).
+ 11  Sat: The kinkajou slept from dawn to dusk (iguana saw it).
+
+Howler:  HOO-HOO-HOOO! The tree is ours! On Friday we made the first visit to
+         the tree. The coati glimpsed it.
+         [A is his title to the tree.]
+Sloth:   Only his A stands. As things are, the tree is theirs.
+Figs: 15 on the tree, 0 yours, 0 theirs. Each troop needs 48.
+-- You have 4 breaths, and he has 3. Claim, attack, concede, share or rest.
+You:     The coati, of all creatures! On Friday the coati slept from dawn to
+         dusk. The iguana heard of it.
+         [B attacks the witness of his A. His A is knocked down.]
+Howler:  You thought A was down? Who believes the iguana? On Friday the iguana
+         slept from dawn to dusk. The macaw glimpsed it.
+         [C attacks the witness of your B. Your B is knocked down. His A is
+         rescued.]
+Sloth:   His A and his C stand. As things are, the tree is theirs.
+Figs: 13 on the tree, 0 yours, 0 theirs. Each troop needs 48.
+-- You have 3 breaths, and he has 2. Claim, attack, concede, share or rest.
+4 attacks the witness of A.
+5 attacks the relevance of A.
+8 attacks the witness of C.
+Titles that you could claim: 1, 2 and 7.
+Figs: 13 on the tree, 0 yours, 0 theirs. Each troop needs 48.
+-- You have 3 breaths, and he has 2. Claim, attack, concede, share or rest.
+You have no report 99. Type `list` to see them.
+Figs: 13 on the tree, 0 yours, 0 theirs. Each troop needs 48.
+-- You have 3 breaths, and he has 2. Claim, attack, concede, share or rest.
+You:     There are figs enough for both of us. Shall we share?
+Howler:  Share? I can smell victory from here!
+Sloth:   His A and his C stand. As things are, the tree is theirs.
+Figs: 13 on the tree, 0 yours, 0 theirs. Each troop needs 48.
+-- You have 3 breaths, and he has 2. Claim, attack, concede, share or rest.
+You:     We'll take 12 of the 13 figs, and leave you 1.
+Howler:  Never! I'll take no fewer than 9.
+Sloth:   His A and his C stand. As things are, the tree is theirs.
+Figs: 13 on the tree, 0 yours, 0 theirs. Each troop needs 48.
+-- You have 3 breaths, and he has 2. Claim, attack, concede, share or rest.
+Say it like this: undo
+Figs: 13 on the tree, 0 yours, 0 theirs. Each troop needs 48.
+-- You have 3 breaths, and he has 2. Claim, attack, concede, share or rest.
+The sloth wasn't listening anyway. Your last move is taken back.
+Sloth:   Only his A stands. As things are, the tree is theirs.
+Figs: 15 on the tree, 0 yours, 0 theirs. Each troop needs 48.
+-- You have 4 breaths, and he has 3. Claim, attack, concede, share or rest.
+You:     We'll take 4 of the 15 figs, and leave you 11.
+Howler:  Done!
+
+The sloth unhooks one arm, and sums up.
+  A  His title, STANDING. Nothing attacks it.
+       Fri: They made the first visit to the tree (coati glimpsed it).
+
+Sloth:   Agreed? Then I needn't think. Both troops eat today.
+Sloth:   Had every story been told... only sharing would be defensible.
+Mornings so far: 0 yours, 0 theirs, 1 shared.
+Monday: 16 figs. You 4, they 11, bats 1, sloth 0.
+Figs: 0 on the tree, 4 yours, 11 theirs. Each troop needs 48.
+-- Type next for another dawn, or quit.
+The sloth has ruled on this morning.
+Figs: 0 on the tree, 4 yours, 11 theirs. Each troop needs 48.
+-- Type next for another dawn, or quit.
+=== Morning 2, Tuesday ===
+Rain drips from leaf to leaf. The sloth opens one eye.
+
+What your troop has been told (* is a title to the tree):
+  1  Thu: The tree was heavy with figs (macaw saw it).
+  2* Thu: You did them a favor by warning of a boa (iguana saw it).
+  3* Thu: You made the first visit to the tree (iguana glimpsed it).
+  4  Fri: The coati slept from dawn to dusk (iguana heard of it).
+  5  Fri: The tree was bare, and not worth a visit (iguana heard of it).
+  6  Fri: The coati took their bribe of mangoes (toucan glimpsed it).
+  7* Fri: They promised you the tree (agouti saw it).
+  8  Sat: They let you off your promise (coati heard of it).
+  9  Sat: The agouti was caught telling a tall tale (toucan saw it).
+ 10  Sat: The macaw took their bribe of grubs (agouti saw it).
+ 11  Sat: The kinkajou slept from dawn to dusk (iguana saw it).
+ 12  Sun: The kinkajou was caught telling a tall tale (coati glimpsed it).
+ 13  Mon: The toucan was caught telling a tall tale (kinkajou glimpsed it).
+
+Howler:  Go home, little monkeys! On Friday we made the first visit to the
+         tree. The coati glimpsed it.
+         [A is his title to the tree.]
+Sloth:   Only his A stands. As things are, the tree is theirs.
+Figs: 19 on the tree, 4 yours, 11 theirs. Each troop needs 48.
+-- You have 4 breaths, and he has 3. Claim, attack, concede, share or rest.
+There's nothing to take back.
+Figs: 19 on the tree, 4 yours, 11 theirs. Each troop needs 48.
+-- You have 4 breaths, and he has 3. Claim, attack, concede, share or rest.
+The sloth is already asleep. This was history 4.

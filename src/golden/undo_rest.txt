@@ -1,0 +1,48 @@
+THE FIG TREE DISPUTE
+
+You speak for the capuchins, and the old sloth is judge. To have the tree to
+yourselves, end the morning with a title to it standing, and none of the
+howler's. Type `claim 3` to make report 3 your title, or `attack A with 3` to
+use it against his claim A. Type `hint` if stuck, or `help` for the rules.
+
+=== Morning 1, Monday ===
+Mist lifts off the canopy. Something very loud clears its throat.
+
+What your troop has been told (* is a title to the tree):
+  1* Thu: You did them a favor by warning of a boa (iguana saw it).
+  2* Thu: You made the first visit to the tree (iguana glimpsed it).
+  3  Thu: The tree was heavy with figs (macaw saw it).
+  4  Fri: The coati took their bribe of mangoes (toucan glimpsed it).
+  5  Fri: The tree was bare, and not worth a visit (iguana heard of it).
+  6  Fri: The coati slept from dawn to dusk (iguana heard of it).
+  7* Fri: They promised you the tree (agouti saw it).
+  8  Sat: The macaw took their bribe of grubs (agouti saw it).
+  9  Sat: The agouti was caught telling a tall tale (toucan saw it).
+ 10  Sat: They let you off your promise (coati heard of it).
+ 11  Sat: The kinkajou slept from dawn to dusk (iguana saw it).
+
+Howler:  HOO-HOO-HOOO! The tree is ours! On Friday we made the first visit to
+         the tree. The coati glimpsed it.
+         [A is his title to the tree.]
+Sloth:   Only his A stands. As things are, the tree is theirs.
+-- You have 4 breaths, and he has 3. Claim, attack, concede, share or rest.
+You:     We have a right to this tree. On Friday you promised us the tree. The
+         agouti saw it.
+         [B is your title to the tree.]
+Howler:  B looks sturdy, but listen. It can't be true. On Friday we were away
+         all day, alone at the far ridge. The macaw saw it.
+         [C attacks the fact of your B. His A, your B and his C are undecided.]
+Sloth:   Nothing stands. B and C merely circle, and are undecided. That leaves
+         A undecided too. As things are, you would share.
+-- You have 3 breaths, and he has 2. Claim, attack, concede, share or rest.
+Howler:  Never mind all that. We have another right! On Saturday we did you a
+         favor by warning of an eagle. The coati glimpsed it.
+         [D is his title to the tree.]
+Sloth:   Only his D stands. B and C merely circle, and are undecided. That
+         leaves A undecided too. As things are, the tree is theirs.
+-- You have 3 breaths, and he has 1. Claim, attack, concede, share or rest.
+The sloth wasn't listening anyway. Your last move is taken back.
+Sloth:   Nothing stands. B and C merely circle, and are undecided. That leaves
+         A undecided too. As things are, you would share.
+-- You have 3 breaths, and he has 2. Claim, attack, concede, share or rest.
+The sloth is already asleep. This was history 4.

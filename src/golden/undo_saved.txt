@@ -1,0 +1,55 @@
+THE FIG TREE DISPUTE
+
+You speak for the capuchins, and the old sloth is judge. To have the tree to
+yourselves, end the morning with a title to it standing, and none of the
+howler's. Type `claim 3` to make report 3 your title, or `attack A with 3` to
+use it against his claim A. Type `hint` if stuck, or `help` for the rules.
+
+This is a season of seven mornings. Each troop needs 48 figs to last the dry
+months, and the bats take one for every claim that's made. Type `figs` to see
+the crops, or `share 5` to ask for five figs and leave him the rest.
+
+=== Morning 1, Monday ===
+Mist lifts off the canopy. Something very loud clears its throat.
+
+What your troop has been told (* is a title to the tree):
+  1  Wed: The kinkajou took their bribe of beetles (macaw glimpsed it).
+  2  Thu: The iguana was caught telling a tall tale (kinkajou glimpsed it).
+  3* Thu: You made the first visit to the tree (coati heard of it).
+  4  Fri: The kinkajou was caught telling a tall tale (iguana saw it).
+  5* Fri: You did them a favor by warning of army ants (toucan saw it).
+  6  Sat: The toucan took their bribe of grubs (agouti heard of it).
+  7  Sat: The kinkajou slept from dawn to dusk (coati heard of it).
+  8  Sun: The coati was caught telling a tall tale (toucan glimpsed it).
+  9* Sun: They promised you the tree (toucan saw it).
+ 10  Sun: They were away all day, alone at the waterfall (iguana glimpsed it).
+ 11  Sun: You repaid their favor with nuts (toucan glimpsed it).
+
+Howler:  HOO-HOO-HOOO! The tree is ours! On Sunday we did you a favor by
+         warning of an ocelot. The kinkajou glimpsed it.
+         [A is his title to the tree.]
+Sloth:   Only his A stands. As things are, the tree is theirs.
+Figs: 15 on the tree, 0 yours, 0 theirs. Each troop needs 48.
+-- You have 4 breaths, and he has 3. Claim, attack, concede, share or rest.
+You:     The kinkajou, of all creatures! On Friday the kinkajou was caught
+         telling a tall tale. The iguana saw it.
+         [B attacks the witness of his A. His A is knocked down.]
+Howler:  Never mind all that. We have another right! On Friday you promised us
+         the tree. The toucan heard of it.
+         [C is his title to the tree.]
+Sloth:   Your B and his C stand. As things are, the tree is theirs.
+Figs: 13 on the tree, 0 yours, 0 theirs. Each troop needs 48.
+-- You have 3 breaths, and he has 2. Claim, attack, concede, share or rest.
+You:     Move over. On Sunday you promised us the tree. The toucan saw it.
+         [D is your title to the tree.]
+Howler:  I have more where that came from! On Sunday we made the first visit to
+         the tree. The toucan heard of it.
+         [E is his title to the tree.]
+Sloth:   Your B, his C, your D and his E stand. As things are, you would share.
+Figs: 11 on the tree, 0 yours, 0 theirs. Each troop needs 48.
+-- You have 2 breaths, and he has 1. Claim, attack, concede, share or rest.
+The sloth wasn't listening anyway. Your last move is taken back.
+Sloth:   Your B and his C stand. As things are, the tree is theirs.
+Figs: 13 on the tree, 0 yours, 0 theirs. Each troop needs 48.
+-- You have 3 breaths, and he has 2. Claim, attack, concede, share or rest.
+The sloth is already asleep. This was history 19.
