@@ -238,6 +238,41 @@ test "whatever fails, a morning's end and its figs are saved together" with scen
   })
 }
 
+test "after an undo, the file is that of a game without the move" with scenarios {
+  with_game(() => {
+    options = each("--seed 4", "--season --seed 4")
+    _ = run_command("straight {options}", input: "a 5\n")
+    _ = run_command("slipped {options}", input: "a 5\n7\nundo\n")
+    expect read_file("slipped") == read_file("straight")
+  })
+}
+
+test "an undo in one of two sittings erases no concession of the other's" with scenarios {
+  with_game(() => {
+    stale = start_command("game --seed 4", has_terminal: true)
+    stale.type_text("a 5\n")
+    expect becomes_true(1s, () => stale.terminal_output().contains("You have 3 breaths"))
+    expect run_command("game", input: "concede b\n").exit_code == 0
+    saved = read_file("game")
+    stale.type_text("undo\n")
+    expect stale.wait_for_exit(1s) == 1 and read_file("game") == saved
+    expect not stale.terminal_output().contains("taken back")
+  })
+}
+
+test "an undo that can't be saved is never shown, and the game stops with 1" with scenarios {
+  with_game(() => {
+    sitting = start_command("game --seed 4", has_terminal: true)
+    sitting.type_text("a 5\n")
+    expect becomes_true(1s, () => sitting.terminal_output().contains("You have 3 breaths"))
+    saved = read_file("game")
+    main_host().edit_disk((edit disk) => { disk.free_bytes = 0 })
+    sitting.type_text("undo\n")
+    expect sitting.wait_for_exit(1s) == 1
+    expect not sitting.terminal_output().contains("taken back") and read_file("game") == saved
+  })
+}
+
 // Each of the tests below compares all that's printed with a transcript from the game's owner.
 const haggling: Str = embed "golden/haggling.txt"
 const three_prices: Str = embed "golden/three_prices.txt"

@@ -152,3 +152,12 @@ test "undo gives no concession back, and says why" {
 
   expect reply(edit current, "claim 7").contains("You conceded that on Monday")
 }
+
+test "nor does it give the howler back what he conceded for breath" {
+  var current = begin(2)
+  for line in ["a 8", "c 6", "c 9"] { _ = reply(edit current, line) }
+  expect reply(edit current, "g 4").contains("He may never rely on it again.")
+  conceded = copy current
+  expect reply(edit current, "undo").starts_with("That move brought a concession")
+  expect current == conceded
+}

@@ -33,3 +33,9 @@ expect_text out '-- The season is over.'
 # A very long number is only a bad offer.
 { printf 'share '; head -c 20000000 /dev/zero | tr '\0' 9; } | "$PROGRAM" --season --seed 1 > out
 expect_text out 'Ask for at least one fig'
+
+# However often a slip is taken back, the game ends as if there had been none.
+{ yes "$(printf 'a 5\nundo')" | head -n 20000; echo 'a 6'; } | "$PROGRAM" --season --seed 4 > out
+tail -n 12 out > first
+echo 'a 6' | "$PROGRAM" --season --seed 4 | tail -n 12 > second
+cmp first second
