@@ -36,8 +36,13 @@ pub fn Sitting.new(take game: Game) -> Sitting {
 
 // Takes the player's action, and remembers how things stood if it's a move.
 pub fn Sitting.play(edit self, action: Action) -> List<Happening> {
+  claim succeeds == game.is_allowed(old @game, action)
+
   // A refusal, or an offer that he turns down, leaves the last move to be taken back.
-  claim if @game == old @game { self == old self }
+  claim if fails or result is [:truce_offered(false)] | [:bargained(_, _, _, false)] {
+    self == old self
+  }
+
   claim if succeeds and action == :next_morning { not @may_undo() }
 
   before = copy @game
