@@ -41,6 +41,15 @@ kinds of game. With `--seed 4`, after your troop's numbered reports, it begins l
     Sloth:   His A and his C stand. As things are, the tree is theirs.
     -- You have 3 breaths, and he has 2. Claim, attack, concede, share or rest.
 
+If that was a slip, `undo` takes back your last move of the morning, with his reply and any figs that
+they cost. It goes back one move, in either kind of game, until the morning ends. A concession is for
+good, so a move in which either of you conceded can't be taken back.
+
+    undo
+    The sloth wasn't listening anyway. Your last move is taken back.
+    Sloth:   Only his A stands. As things are, the tree is theirs.
+    -- You have 4 breaths, and he has 3. Claim, attack, concede, share or rest.
+
 ## What's proved
 The proofs are about calls that return. They don't rule out a panic.
 
@@ -55,9 +64,15 @@ The proofs are about calls that return. They don't rule out a panic.
 - **The ruling.** Unless the troops agree to share, the sloth gives a troop the tree exactly when it
   has a standing title and the other troop has none.
 - **The player's moves.** A move is accepted exactly when the rules allow it, and a line changes the
-  game only if it's such a move. The claim or concession that's made is the one that was asked for.
-  Reading the line as the right move is only tested. No move takes either troop past its breath.
-  Each rest either ends the morning or uses up a report, so resting ends it sooner or later.
+  game only if it's such a move, or an `undo` that's allowed. The claim or concession that's made is
+  the one that was asked for. Reading the line as the right move is only tested. No move takes either
+  troop past its breath. Each rest either ends the morning or uses up a report, so resting ends it
+  sooner or later.
+- **Taking a move back.** A move can be taken back exactly when it neither ended the morning nor
+  brought a concession, whatever looks, refusals and rejected offers have come since. The whole game
+  is then as it was before the move. Nothing can be taken back twice in a row, at dawn or as a sitting
+  begins, and an `undo` that's refused changes nothing. Reading the word as that command, what it
+  prints and what the save file then holds are only tested.
 - **The howler's choice.** He gets a turn at dawn and after each claim or rest, with all of his own
   reports to choose from. While he has breath, he's never silent if he has a working answer. When he
   speaks, he passes over no weaker support that he has a working answer to, even if he has just
@@ -95,6 +110,8 @@ The proofs are about calls that return. They don't rule out a panic.
 - Whole seasons are followed by a plain ledger (src/ledger.tests), which checks the figs that the
   player is shown. The plain model of the howler checks each price. The owner's own transcripts are
   in src/golden/, and are matched word for word.
+- Random games with undos are compared with a second game, which is only given the moves that were
+  kept (src/sitting.tests).
 - Which report attacks which, and which rests on which, is tested for every pair of kinds of deed.
 - In random games, each hint is compared with the moves that the rules allow. In random histories, no
   witness contradicts itself.
