@@ -51,46 +51,48 @@ good, so a move in which either of you conceded can't be taken back.
     -- You have 4 breaths, and he has 3. Claim, attack, concede, share or rest.
 
 ## What's proved
-The proofs are about calls that return. They don't rule out a panic.
+The proofs are about the game's rules. Reading your line, handing the move to those rules and putting
+the result into words are only tested. The proofs don't rule out a crash, or a reply that never comes.
 
 - **What stands.** A claim stands exactly when all of its attackers are knocked down, and is knocked
   down exactly when one of them stands. Claims that go round in a circle are all undecided, unless a
-  standing claim from outside attacks one. This holds for the statuses and fates that the game uses.
-  Which report attacks which, and which are titles, is only tested.
-- **Concessions.** A concession that the game announces is recorded. No line that the player types
-  removes one, on that morning or a later one. Neither troop keeps a claim of an event that it has
-  conceded, or makes one that rests on it. Which events rest on which, and carrying concessions over
-  to another sitting, are only tested.
+  standing claim from outside attacks one. Which report attacks which, and which are titles (reasons
+  for a troop to have the tree), are only tested.
 - **The ruling.** Unless the troops agree to share, the sloth gives a troop the tree exactly when it
   has a standing title and the other troop has none.
-- **The player's moves.** A move is accepted exactly when the rules allow it, and a line changes the
-  game only if it's such a move, or an `undo` that's allowed. The claim or concession that's made is
-  the one that was asked for. Reading the line as the right move is only tested. No move takes either
-  troop past its breath. Each rest either ends the morning or uses up a report, so resting ends it
-  sooner or later.
-- **Taking a move back.** A move can be taken back exactly when it neither ended the morning nor
-  brought a concession, whatever looks, refusals and rejected offers have come since. The whole game
-  is then as it was before the move. Nothing can be taken back twice in a row, at dawn or as a sitting
-  begins, and an `undo` that's refused changes nothing. Reading the word as that command, what it
-  prints and what the save file then holds are only tested.
-- **The howler's choice.** He gets a turn at dawn and after each claim or rest, with all of his own
-  reports to choose from. While he has breath, he's never silent if he has a working answer. When he
-  speaks, he passes over no weaker support that he has a working answer to, even if he has just
-  conceded for breath. No claim of his makes the verdict worse for him. He concedes for breath only a
-  fallen claim, and only for a move that makes the verdict better. He plays the move that he chose,
-  and concedes a fallen title when he loses. What counts as a support, and how he weighs titles and
-  other claims to tell whether an answer works, are only tested.
-- **The figs.** A season has at most seven mornings. Each that has ended has one division, whose four
-  portions add up to its crop and aren't negative, and no line that the player types changes it. The
-  bats get a fig for each claim while any are left, and the rest goes by the verdict, or as was
-  offered. The crops' sizes, counting the claims, the troops' totals and who lasts are only tested.
-- **Offers.** He takes a numbered offer exactly when it leaves each troop a fig and meets his price.
-  The morning then ends by agreement, and he concedes nothing. An offer that he turns down changes
-  nothing. The price that he names, and that an agreement spends no title, are only tested.
-- **Figs never sway the argument.** A season opens as the endless game does. Until it's over, each
-  move but a numbered offer leads to the same claims, concessions, rulings and reports in both.
-- **Saving.** With a save file, the function that shows the opening and each reply prints nothing
-  until its save has succeeded. What the file then holds is only tested.
+- **Concessions.** Each concession is recorded, and nothing that you type removes it, on that morning
+  or a later one. The troop's claim is withdrawn, and it can't make that claim again, or a new one that
+  takes it for granted. Which claims take which for granted is only tested.
+- **Your moves.** A move is accepted exactly when the rules allow it, and the claim or concession
+  that's made is the one that you asked for. Only such a move, or an `undo` that's allowed, changes the
+  game. Neither troop ever has more claims than it has breath for. If you keep resting, the morning
+  ends.
+- **Taking a move back.** Your last move can be taken back exactly when it neither ended the morning
+  nor brought a concession. The whole game is then as it was before the move. Looking, a refused line
+  or an offer that he turns down doesn't get in the way. Nothing can be taken back twice in a row, at
+  dawn or just after resuming, and an `undo` that's refused changes nothing.
+- **The howler's replies.** He gets a turn after each of your claims and rests, and after `next`, with
+  all of his reports to choose from. Of your claims that he has a useful answer to, he answers one with
+  the poorest evidence. While he has breath and such an answer, he's never silent. No claim of his
+  makes the verdict worse for him. Which answers count as useful, and that he opens the first morning,
+  are only tested.
+- **The howler's concessions.** To get breath back, he only concedes a claim that's knocked down, and
+  only for a move that makes the verdict better for him. When the sloth rules against him, he concedes
+  a title that's knocked down, if he has one.
+- **The figs.** A season has at most seven mornings. Each that has ended is paid once, in four portions
+  that add up to its crop and aren't negative, and nothing that you type changes them. The bats get a
+  fig for each claim while any are left, and the rest goes by the verdict, or as was offered. That all
+  seven mornings can be played, the crops' sizes, counting the claims, the troops' totals and who lasts
+  the dry months are only tested.
+- **Offers.** He takes an offer such as `share 5` exactly when it leaves each troop a fig and meets his
+  price. The morning then ends by agreement, and he concedes nothing. An offer that he turns down
+  changes nothing. The price that he says aloud, when he takes a plain `share`, and that an agreement
+  uses up no title are only tested.
+- **Figs never sway the argument.** With the same seed and moves, a season has the same reports,
+  claims, concessions and rulings as the endless game. This leaves out offers such as `share 5`, which
+  only a season has.
+- **Saving.** With a save file, a reply is only shown once the save has succeeded. What the file then
+  holds, and that a resumed game has the same concessions and figs, are only tested.
 
 ## What's checked as it runs
 - Each move of the howler's goes through the same check as the player's. If one were refused, the
