@@ -38,3 +38,40 @@ Each of these is deliberate, and is named in NOTES.md. The inputs are lines type
 - **Odd input.** Capitals, tabs, CRLF, a byte order mark, NUL, bytes that aren't text, no last newline,
   the smallest and largest seeds, and the program piped into itself.
 - **Size.** 1,000 mornings with a save file took 1.3 s, and 10,000 without one took 7 s.
+
+## 2027-01-09, of 78356b4 (a second look at the same code)
+**No bug found.**
+
+### For the owner to decide
+Both follow the rules in NOTES.md, but a player could take them for the game's mistakes.
+
+1. **He can say again, word for word, what he has conceded.** With `--season --seed 1991`: `3`, `a 2`,
+   `11`, `e 6`, `rest`, `next`, `rest`, `next`, `rest`, `next`, `concessions`. On Monday he concedes "On
+   Wednesday you promised us the tree", and "may never rely on it again". On Thursday he opens with
+   that very sentence, from another witness, while `concessions` says "Morning 1: he gave up saying
+   that on Wednesday you promised them the tree."
+   - The two Wednesdays are a week apart, so the rule holds. But unlike item 3 above, the date reads
+     the same, and the player has to work that out from the mornings' numbers. It looks like a breach
+     of SPEC.md's rule on concessions.
+   - It happened in 14 of 1,000 random seasons. I'd have `concessions` say which week it means.
+2. **The tree can be his by a title that was never announced as one.** With `--seed 1973`: `a 8`, `6`.
+   His only announced title, A, is undecided, and E is introduced as "E attacks the fact of your D".
+   The sloth then says "Only his E stands" and "the tree is theirs". E is a title too, but the player
+   only learns that by typing `sloth`, or at the ruling. NOTES.md names this gap. It happened on 14 of
+   3,000 first mornings. I'd say so in the note under the claim.
+
+### What I tried
+- **Older saves.** 400 games saved in mid-play by four earlier builds (0a56996, 9c5247d, 6b3629c and
+  3411660). All opened with the same concessions, took up to 60 more moves, and opened again. Those of
+  the last two builds went on word for word as they did in the old build.
+- **A real terminal.** Ctrl-C and Ctrl-D (also in mid-line), a hang-up, stopping and continuing, arrow
+  keys and pasted lines. No move was lost, and a hang-up didn't make a half-typed `concede b` count.
+- **Waiting.** An `undo` after seven idle minutes, a reader that stalls as long, input that doesn't
+  block, closed input, and output to a full disk.
+- **Arguments.** Options in either order, and save files with spaces, bytes that aren't text, a leading
+  dash, 255 letters or a missing folder. The smallest and largest seeds survive a save. A named pipe or
+  /dev/zero as the save file was still being read after 10 s, but nobody would keep a game there.
+- **Conceding freely.** 4,500 mornings in which the player conceded whenever that gave breath for
+  another claim. There was no panic, and every dawn left the player two titles to use.
+- **Whether a season can be won.** A search found a way to 48 figs for each of seeds 0 to 199.
+- **Near misses.** 21 lines such as `share 5 figs`, `a6` and `no 3`. None made a move that wasn't meant.
