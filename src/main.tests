@@ -289,6 +289,9 @@ const undo_rest: Str = embed "golden/undo_rest.txt"
 const undo_saved: Str = embed "golden/undo_saved.txt"
 const undo_resumed: Str = embed "golden/undo_resumed.txt"
 const undo_resumed_again: Str = embed "golden/undo_resumed_again.txt"
+const title_as_attack: Str = embed "golden/title_as_attack.txt"
+const own_title_as_attack: Str = embed "golden/own_title_as_attack.txt"
+const title_either_way: Str = embed "golden/title_either_way.txt"
 
 fn printing(stdout: Str) -> CommandResult { CommandResult { exit_code: 0, stdout } }
 
@@ -373,5 +376,26 @@ test "an undo is saved, and a resumed game has nothing to take back" with scenar
     expect run_command("feud.json --season --seed 19", input) == printing(undo_saved)
     expect run_command("feud.json", input: "undo\nattack C with 6\n") == printing(undo_resumed)
     expect run_command("feud.json", input: "undo\n") == printing(undo_resumed_again)
+  })
+}
+
+test "a title that he tells as an attack is called his title" with scenarios {
+  with_game(() => {
+    input = "attack A with 8\nclaim 6\n"
+    expect run_command("--seed 1973", input) == printing(title_as_attack)
+  })
+}
+
+test "a title that the player tells as an attack is called the player's title" with scenarios {
+  with_game(() => {
+    input = "claim 4\nattack C with 5\n"
+    expect run_command("--seed 86", input) == printing(own_title_as_attack)
+  })
+}
+
+test "a title's note only names a target if it was told as an attack" with scenarios {
+  with_game(() => {
+    input = "attack A with 1\nundo\nclaim 1\n"
+    expect run_command("--season --seed 53", input) == printing(title_either_way)
   })
 }
