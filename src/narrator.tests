@@ -15,6 +15,19 @@ test "an attack says where it hits, and what it changes" {
   ]
 }
 
+test "a visit, favor or promise that's told as an attack is a title just if it's the teller's own" {
+  (teller, doer) = (each(Troop.all), each(Troop.all))
+  deed = each(history.Deed.visit(doer), :favor(doer), :promise(doer))
+  made = Claim { letter: 1, report: Report { ..ours(deed, :coati), troop: teller } }
+  absence = Claim {
+    letter: 0,
+    report: Report { ..ours(:away(doer), :macaw), troop: teller.other() },
+  }
+
+  note = claimed(game.start(1).0, made, absence, []).cut('[').1 else panic("it has a note")
+  expect note.contains("title") == (teller == doer)
+}
+
 test "claims with the same new fate share a sentence" {
   changes = [
     Change { made: promise, was: :stands, now: :undecided },

@@ -41,6 +41,17 @@ fn angle(from: Claim, target: Claim) -> Text {
   (from.report.angle_on(target.report) else panic("it's an attack")).name
 }
 
+// Returns what the note under a claim says that it is. How it was told doesn't make it a title.
+fn roles(made: Claim, target: Claim?) -> Text {
+  var found = List<Text>()
+  if made.report.is_title() { found.push("is {whose(made)} title to the tree") }
+  if target is some(opposed) {
+    found.push("attacks the {angle(made, opposed)} of {named(opposed)}")
+  }
+
+  found.join(", and ")
+}
+
 fn fate(heard: Listener, made: Claim) -> Fate? {
   heard.fates()[try heard.said.find_where(other => other.letter == made.letter)]
 }
@@ -230,15 +241,10 @@ fn passages_for(edit heard: Listener, happening: Happening, current: Game) -> Li
   match happening {
     :dawn => ["=== Morning {heard.verdicts.size + 1},", listing(heard, current)]
     :claimed(made, target, _) => {
-      (lead, purpose) = if target is some(opposed) {
-        (taunt(before, heard, opposed), "attacks the {angle(made, opposed)} of {named(opposed)}")
-      } else {
-        ("", "is {whose(made)} title to the tree")
-      }
-
+      lead = if target is some(opposed) { taunt(before, heard, opposed) } else { "" }
       [
         if made.report.troop == :howlers { "Howler: {lead}" } else { "You: " },
-        "{prose.spoken(made.report)} [{letters([made])} {purpose}.{effects(before, heard)}]",
+        "{prose.spoken(made.report)} [{letters([made])} {roles(made, target)}.{effects(before, heard)}]",
       ]
     }
     :conceded(made, _) => {
@@ -330,6 +336,8 @@ test "those games have every kind of ruling and memory, and hindsight that diffe
     "Each troop has a title",
     "no title stands",
     "Agreed?",
+    "is his title to the tree, and attacks",
+    "is your title to the tree, and attacks",
     "merely circle",
     "That leaves",
     "I saw",
