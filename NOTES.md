@@ -20,12 +20,15 @@
    rulings as in the endless game.
 10. Once a move has been taken back, the game goes on exactly as if I had never made it.
 11. An `undo` that's refused changes nothing.
+12. Every title is called a title in the note under it, and no other claim is.
 
 ## Other rules
 - A claim is one witness's report of one event. Each troop knows only its own reports. No witness
   reports on itself, or contradicts another report of its own that either troop still has.
 - A claim attacks everything said that morning that it tells against, even its own troop's claims.
-- A title counts as one even if it's told as an attack. Only the sloth's full summary then says so.
+- A title counts as one even if it's told as an attack. Its note then says both, as in `E is his title
+  to the tree, and attacks the fact of your D`. One that's told by `claim` is only called a title,
+  whatever it happens to attack.
 - Evidence runs from saw, through glimpsed, to heard of. Of two reports that contradict each other,
   the firmer attacks the weaker, and equals circle. Other attacks work whatever the evidence.
 - Sleep spoils a witness's reports of that day, a bribe its reports for that troop, and a tall tale

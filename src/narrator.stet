@@ -83,19 +83,21 @@ fn stage_note(words: Str) -> Text { paragraph("[{words}]", "         ") }
 fn claimed(current: Game, made: Claim, target: Claim?, changes: [Change]) -> Text {
   report = made.report
   variation = made.letter / 2 + current.court.morning()
-  name = letter_name(made.letter)
+  title = "is {prose.owner(report.troop)} title to the tree"
   (lead, purpose) = if target is some(opposed) {
     angle = report.angle_on(opposed.report) else panic("a claim attacks its target")
     jeer = if report.troop == :howlers { taunt(current, opposed, changes) } else { "" }
+    attack = "attacks the {angle.name} of {claim_name(opposed)}"
     (
       "{jeer} {objection(angle, opposed.report, variation)}",
-      "{name} attacks the {angle.name} of {claim_name(opposed)}.",
+      if report.is_title() { "{title}, and {attack}" } else { attack },
     )
   } else {
-    (boast(made, variation), "{name} is {prose.owner(report.troop)} title to the tree.")
+    (boast(made, variation), title)
   }
 
-  speech(report.troop, "{lead} {prose.spoken(report)}") + stage_note(purpose + effects(changes))
+  speech(report.troop, "{lead} {prose.spoken(report)}")
+    + stage_note("{letter_name(made.letter)} {purpose}.{effects(changes)}")
 }
 
 fn boast(made: Claim, variation: Int) -> Text {
