@@ -292,6 +292,9 @@ const undo_resumed_again: Str = embed "golden/undo_resumed_again.txt"
 const title_as_attack: Str = embed "golden/title_as_attack.txt"
 const own_title_as_attack: Str = embed "golden/own_title_as_attack.txt"
 const title_either_way: Str = embed "golden/title_either_way.txt"
+const concession_week: Str = embed "golden/concession_week.txt"
+const concession_week_resumed: Str = embed "golden/concession_week_resumed.txt"
+const concession_fortnight: Str = embed "golden/concession_fortnight.txt"
 
 fn printing(stdout: Str) -> CommandResult { CommandResult { exit_code: 0, stdout } }
 
@@ -397,5 +400,27 @@ test "a title's note only names a target if it was told as an attack" with scena
   with_game(() => {
     input = "attack A with 1\nundo\nclaim 1\n"
     expect run_command("--season --seed 53", input) == printing(title_either_way)
+  })
+}
+
+test "his concession gets a count of days once its event is a week old, and after resuming"
+    with scenarios {
+  with_game(() => {
+    input = "3\na 2\n11\ne 6\nrest\nnext\nconcessions\nrest\nconcessions\nnext\nconcessions\n"
+      + "rest\nnext\nconcessions\n"
+    expect run_command("feud.json --season --seed 1991", input) == printing(concession_week)
+    expect run_command("feud.json", input: "concessions\nrest\nconcessions\n")
+      == printing(concession_week_resumed)
+  })
+}
+
+test "so does the player's in an endless game, where two weeks are counted in days" with scenarios {
+  with_game(() => {
+    input = "attack A with 6\nconcede B\nundo\n"
+      + "rest\nnext\n".repeat(3)
+      + "concessions\nrest\nnext\nconcessions\n"
+      + "rest\nnext\n".repeat(7)
+      + "claim 7\nconcede B\nconcessions\n"
+    expect run_command("--seed 4", input) == printing(concession_fortnight)
   })
 }
