@@ -1,4 +1,5 @@
 import random
+import ./listener
 
 fn begin(seed: Int, is_season: Bool = false) -> Sitting { Sitting(game.start(seed, is_season).0) }
 
@@ -160,4 +161,43 @@ test "nor does it give the howler back what he conceded for breath" {
   conceded = copy current
   expect reply(edit current, "undo").starts_with("That move brought a concession")
   expect current == conceded
+}
+
+// Returns the most recent day that a player could take an entry of `concessions` to mean.
+fn day_meant(entry: Str, today: Int) -> Int {
+  words = (entry.cut_text(" that on ").1 else panic("it names a day")).words().list()
+  if words is [name, count, "days", "ago,", ..] {
+    age = count.to_int() else panic("it's a number")
+    expect age >= 7 and name == "{weekday(today - age)},"
+    return today - age
+  }
+
+  week = List.filled_by(7, age => today - age)
+  week.first_where(day => weekday(day) == words[0]) else panic("it's a weekday")
+}
+
+// Reads the concessions after every move of a random game, and returns the last reading.
+fn read_concessions(seed: Int, is_season: Bool, actions: Int) -> Text {
+  var current = begin(seed, is_season), rng = random.new(seed), text = ""
+  for _ in 0..actions {
+    _ = current.play(listener.any_action(current.game, edit rng)) catch _ { [] }
+    text = reply(edit current, "concessions").words().list().join(" ")
+    court = current.game.court
+    entries = text.split_text("Morning ").list()
+    expect entries[1..].map(entry => day_meant(entry, court.morning()))
+      == court.concessions.map(concession => concession.event.day)
+  }
+
+  text
+}
+
+test "no concession reads as if its event were more recent than it is" (seed: Int) {
+  _ = read_concessions(seed, is_season: each(false, true), actions: 80)
+}
+
+test "nor in a long game, where both troops have concessions from earlier weeks" {
+  entries = read_concessions(4, is_season: false, actions: 400).split_text("Morning ").list()
+  for who in ["he", "you"] {
+    expect entries.any(entry => entry.contains(": {who} gave up") and entry.contains(" days ago,"))
+  }
 }
