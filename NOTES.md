@@ -21,6 +21,7 @@
 10. Once a move has been taken back, the game goes on exactly as if I had never made it.
 11. An `undo` that's refused changes nothing.
 12. Every title is called a title in the note under it, and no other claim is.
+13. `concessions` never describes an event in words that could mean a more recent one.
 
 ## Other rules
 - A claim is one witness's report of one event. Each troop knows only its own reports. No witness
@@ -42,6 +43,8 @@
 - A concession also bars any sequel that takes the event for granted, such as the wormy nuts that
   repaid a conceded favor. A sequel that had already been told stays until that morning ends. The
   same kind of deed on another day isn't barred.
+- `concessions` counts the days from the event, and not from its concession, to the current morning,
+  even after its ruling. It gives the count for either troop from 7 on, and always in days.
 - A hint lists the player's unused titles, and attacks on those of his claims that aren't knocked
   down, even if the player has to concede first to get the breath. After the ruling it lists none.
 - The howler opens each morning, and may reply once to each claim or rest. The sloth rules when the

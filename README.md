@@ -50,6 +50,13 @@ good, so a move in which either of you conceded can't be taken back.
     Sloth:   Only his A stands. As things are, the tree is theirs.
     -- You have 4 breaths, and he has 3. Claim, attack, concede, share or rest.
 
+`concessions` lists what each troop has given up. Wherever the game dates an event, a weekday with no
+count is within the last week. An older one has its count of days, so it's not the same event as one
+that's told today in the same words:
+
+    Morning 1: he gave up saying that on Wednesday, 8 days ago, you promised them
+               the tree.
+
 ## What's proved
 The proofs are about the game's rules. Reading your line, handing the move to those rules and putting
 the result into words are only tested. The proofs don't rule out a crash, or a reply that never comes.

@@ -46,8 +46,15 @@ pub table owner(troop: Troop) -> Str {
   :howlers   => "his"
 }
 
+// A weekday alone only names a day within a week. For one that may be older, use `past_day`.
 pub fn weekday(day: Int) -> Text {
   one_of(["Sunday", "Monday", "Tuesday", "Wednesday", "Thursday", "Friday", "Saturday"], day)
+}
+
+// Names a day in mid-sentence, as "Friday" or, from a week on, as "Friday, 8 days ago,".
+pub fn past_day(day: Int, today: Int) -> Text {
+  age = i128(today) - i128(day)  // A saved game's days can be any Int.
+  if age < 7 { weekday(day) } else { "{weekday(day)}, {age} days ago," }
 }
 
 table knowledge(evidence: Evidence) -> Str {

@@ -14,6 +14,12 @@ test weekday {
   9  => "Tuesday"
 }
 
+test past_day {
+  3, 9  => "Wednesday"
+  3, 10 => "Wednesday, 7 days ago,"
+  -4, 4 => "Wednesday, 8 days ago,"
+}
+
 expect listed([]) == ""
 expect listed(["A"]) == "A"
 expect listed(["A", "B", "C"]) == "A, B and C"

@@ -48,6 +48,14 @@ fn saved_morning() -> Text {
   json.encode(current)
 }
 
+test "a saved concession is dated, however long ago its event was" {
+  (lead, rest) = saved_morning().cut_text(`"day":`)
+  after_day = rest?.cut(',').1 else panic("the first day in the file is the concession's")
+  var sitting =
+    Sitting(load("{lead}\"day\":{Int.min_value()},{after_day}") else panic("it's there"))
+  expect session.respond(edit sitting, "concessions")?.contains(" 9223372036854775809 days") == true
+}
+
 test "a saved game that no play could have led to is refused" {
   saved = saved_morning()
   expect load(saved) is not none

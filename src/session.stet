@@ -183,9 +183,10 @@ fn concessions(current: Game) -> Text {
   for concession in current.court.concessions {
     who = if concession.troop == :howlers { "he" } else { "you" }
     event = concession.event
+    day = prose.past_day(event.day, today: current.court.morning())
     text.add(
       paragraph(
-        "{who} gave up saying that on {weekday(event.day)} {prose.deed_text(event, none)}.",
+        "{who} gave up saying that on {day} {prose.deed_text(event, none)}.",
         "Morning {concession.morning}: ",
       )
     )
