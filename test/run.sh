@@ -39,3 +39,17 @@ expect_text out 'Ask for at least one fig'
 tail -n 12 out > first
 echo 'a 6' | "$PROGRAM" --season --seed 4 | tail -n 12 > second
 cmp first second
+
+# A save file that isn't an ordinary file is refused at once, and left alone.
+mkfifo pipe
+ln -s pipe link
+echo "figtree: that file isn't a saved game: it isn't an ordinary file" > refusal
+for file in pipe link /dev/null /dev/zero; do
+  code=0
+  timeout 10 "$PROGRAM" "$file" < /dev/null > out 2> errors || code=$?
+  [ "$code" = 2 ] || { echo "$file: expected exit code 2, but got $code"; exit 1; }
+  cmp errors refusal
+  cmp out /dev/null
+done
+test -p pipe
+test -L link
