@@ -1,5 +1,6 @@
 // Plays the game on standard input and output, a whole line at a time.
 import cli
+import file_changes
 import io
 import system
 import ./game { Game }
@@ -7,6 +8,19 @@ import ./narrator
 import ./saved { SaveFile }
 import ./session
 import ./sitting { Sitting }
+
+// Reading a pipe or a device might never end, so a file is only read if it was last seen to be
+// ordinary, a folder or missing.
+claim before file_changes.snapshot(path, _) {
+  last io.stat(path) returned found and (found is none or found?.kind is some(:file | :folder))
+}
+
+claim never uses files except [
+  io.stat,
+  file_changes.snapshot,
+  file_changes.Snapshot.replace_if_unchanged,
+  io.Reader.read_line,
+]
 
 // Argue with a howler monkey over who may eat from the fig tree.
 data Options {
