@@ -72,6 +72,9 @@
 - A file that isn't a saved game, or whose seed differs from `--seed`, is left alone (exit code 2).
   If the file can't be read or saved, the game stops (exit code 1). So it does at its next move if
   another sitting has changed the file, and until then it shows the game as it last saw it.
+- A save file that's neither an ordinary file nor a folder, once links are followed, is refused at the
+  start without being opened (exit code 2). If it becomes one during play, it's a file that can't be
+  saved.
 - A saved game doesn't have to resist its owner, who can remove a concession by editing it with care.
 
 ### Taking a move back

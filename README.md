@@ -100,6 +100,9 @@ the result into words are only tested. The proofs don't rule out a crash, or a r
   only a season has.
 - **Saving.** With a save file, a reply is only shown once the save has succeeded. What the file then
   holds, and that a resumed game has the same concessions and figs, are only tested.
+- **Odd save files.** The game only loads a file that it has just seen to be ordinary, a folder or
+  missing, and so not a pipe or a device, unless another program swaps it at that instant. The message
+  and exit code for those, and that ordinary files do open, are only tested.
 
 ## What's checked as it runs
 - Each move of the howler's goes through the same check as the player's. If one were refused, the

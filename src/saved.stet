@@ -1,5 +1,6 @@
 // Keeps a game in a file between sittings.
 import file_changes { Snapshot }
+import io
 import json
 import ./game { Game }
 
@@ -8,7 +9,14 @@ pub type SaveFile { path: Path, seen: Snapshot, has_written: Bool = false }
 
 pub data NotAGame { reason: Text }
 
-pub fn open(path: Path) -> SaveFile { SaveFile { path, seen: file_changes.snapshot(path) } }
+// Fails for a pipe, a socket or a device, without opening it.
+pub fn open(path: Path) -> SaveFile {
+  if io.stat(path) is some(found) and found.kind is not :file | :folder {
+    fail NotAGame { reason: "it isn't an ordinary file" }
+  }
+
+  SaveFile { path, seen: file_changes.snapshot(path) }
+}
 
 // Returns none if there's no such file yet. Fails if it holds anything but a saved game.
 pub fn SaveFile.load(self) -> Game? {

@@ -53,3 +53,15 @@ for file in pipe link /dev/null /dev/zero; do
 done
 test -p pipe
 test -L link
+
+# A link to an ordinary file is followed, even before that exists, and a folder can't be read.
+ln -s linked.json shortcut
+echo 'a 5' | "$PROGRAM" shortcut --seed 4 > out
+"$PROGRAM" shortcut < /dev/null > out
+expect_text out 'B  Your attack, KNOCKED DOWN'
+test -L shortcut
+mkdir folder
+code=0
+"$PROGRAM" folder < /dev/null 2> errors || code=$?
+test "$code" = 1
+expect_text errors "it's a folder"
