@@ -1,10 +1,7 @@
 # Notes
 
 ## Open questions about the spec
-- **Should `undo` take back a concession?** Its ticket takes back any move, but rule 3 says that no
-  concession is forgotten, and the ticket doesn't name that rule. So rule 3 holds, and `undo` is
-  refused after `concede`, and after a move that the howler answered by conceding for breath. To allow
-  those, rule 3 would have to make an exception for a move that's taken back.
+None.
 
 ## Rules that must always hold
 1. A claim stands exactly when every attack on it has been knocked down by a standing claim.
