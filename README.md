@@ -118,7 +118,10 @@ the result into words are only tested. The proofs don't rule out a crash, or a r
   answers to an offer, in those games and in crowded disputes. That includes which title he prefers,
   and when he should concede for breath.
 - The lines that the player reads are checked against that judge (src/transcript.tests): stage notes,
-  taunts, the sloth's summaries and circles, rulings, hindsight and the tally.
+  taunts, the sloth's summaries and circles, rulings, hindsight and the tally. That includes calling
+  every title a title in its note, and no other claim.
+- In random games, each entry of `concessions` is read as the latest day that its words could mean,
+  which has to be the day of its event (src/session.tests).
 - Whole seasons are followed by a plain ledger (src/ledger.tests), which checks the figs that the
   player is shown. The plain model of the howler checks each price. The owner's own transcripts are
   in src/golden/, and are matched word for word.
@@ -130,4 +133,4 @@ the result into words are only tested. The proofs don't rule out a crash, or a r
 - Other tests cover the rest of the generated history, the commands, the wording of reports, and
   saving, including crashes, a full disk, damaged files and two sittings at once.
 
-NOTES.md has the open questions, and the rules that the brief left to us.
+NOTES.md has the rules that the brief left to us.
