@@ -9,16 +9,15 @@ None.
 3. Neither troop ever relies on something that it has conceded, and no concession is forgotten.
 4. A troop gets the tree to itself only if it has a standing claim to it and the other has none.
 5. The howler answers my weakest support, and plays by the same rules as I do.
-6. A move that's refused costs me nothing, and every morning can be brought to an end.
+6. A move or an `undo` that's refused changes nothing, and every morning can be brought to an end.
 7. Every fig is accounted for. Each ended morning's four portions add up to its crop, none is
    negative, and no morning is paid twice or changed afterwards.
 8. He takes every valid numbered offer that meets his price, and none that doesn't.
 9. Figs never sway the argument: the same seed and moves bring the same claims, concessions and
    rulings as in the endless game.
 10. Once a move has been taken back, the game goes on exactly as if I had never made it.
-11. An `undo` that's refused changes nothing.
-12. Every title is called a title in the note under it, and no other claim is.
-13. `concessions` never describes an event in words that could mean a more recent one.
+11. Every title is called a title in the note under it, and no other claim is.
+12. `concessions` never describes an event in words that could mean a more recent one.
 
 ## Other rules
 - A claim is one witness's report of one event. Each troop knows only its own reports. No witness
@@ -66,13 +65,6 @@ None.
 - After a ruling, the sloth says who would eat if both troops told all that no concession bars.
 - Without `--season` there's no last morning. Any game ends at `quit` or the end of input, with exit
   code 0.
-- A file that isn't a saved game, or whose seed differs from `--seed`, is left alone (exit code 2).
-  If the file can't be read or saved, the game stops (exit code 1). So it does at its next move if
-  another sitting has changed the file, and until then it shows the game as it last saw it.
-- A save file that's neither an ordinary file nor a folder, once links are followed, is refused at the
-  start without being opened (exit code 2). If it becomes one during play, it's a file that can't be
-  saved.
-- A saved game doesn't have to resist its owner, who can remove a concession by editing it with care.
 
 ### Taking a move back
 - `undo` takes back the player's last move of this morning and the howler's reply, with the figs that
@@ -83,7 +75,7 @@ None.
 - It goes back one move only. There's nothing to take back after an `undo`, at dawn or in a game that
   has just been resumed. Once the morning has ended, it's refused as a move would be.
 - If either troop conceded in the last move, `undo` gets `That move brought a concession, and a
-  concession can't be taken back.` A later move can be taken back as usual.
+  concession can't be taken back.`
 - Anything after the word gets the usage, even a word that other commands ignore, such as `with`.
 
 ### In a season
@@ -101,7 +93,14 @@ None.
 - An offer has to leave each troop a fig, so a negative or huge number is refused like 0. Anything but
   one whole number gets the usage, apart from the words that every command ignores, such as `with`.
 - A morning's division is shown as it ends, and by `figs`. `sloth` and a resumed game don't repeat it.
-- A saved season resumes as one, with or without `--season`. A file with no season is an endless game,
-  and `--season` leaves it alone (exit code 2).
-- A saved season is refused in the same way unless it has at most seven mornings, and one division for
-  each that has ended, which adds up to the crop and fits that morning's verdict.
+
+### Save files
+- A saved season resumes as one, with or without `--season`. A file with no season is an endless game.
+- A file is refused and left alone (exit code 2) if it isn't a saved game, or isn't the game that was
+  asked for: its seed differs from `--seed`, or it's endless despite `--season`. Anything that's neither
+  an ordinary file nor a folder, once links are followed, is no saved game, and isn't even opened. Nor
+  is a season one unless it has at most seven mornings, and one division for each that has ended, which
+  adds up to the crop and fits that morning's verdict.
+- If the file can't be read or saved, the game stops (exit code 1). So it does at its next move if
+  another sitting has changed the file, and until then it shows the game as it last saw it.
+- A saved game doesn't have to resist its owner, who can remove a concession by editing it with care.
