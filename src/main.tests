@@ -1,10 +1,9 @@
 // These tests run the real main on a simulated machine.
 import server/scenarios {
-  CommandResult, becomes_true, check_all_or_nothing, main_host, read_file, run_command,
-  start_command, write_file,
+  becomes_true, check_all_or_nothing, main_host, read_file, run_command, start_command, write_file,
 }
 
-fn with_game(scene: fn()) { scenarios.run(main, autostart: false, scene) }
+pub fn with_game(scene: fn()) { scenarios.run(main, autostart: false, scene) }
 
 test "a silent player loses two mornings, and the rest of the input is left after quit"
     with scenarios {
@@ -270,157 +269,5 @@ test "an undo that can't be saved is never shown, and the game stops with 1" wit
     sitting.type_text("undo\n")
     expect sitting.wait_for_exit(1s) == 1
     expect not sitting.terminal_output().contains("taken back") and read_file("game") == saved
-  })
-}
-
-// Each of the tests below compares all that's printed with a transcript from the game's owner.
-const haggling: Str = embed "golden/haggling.txt"
-const three_prices: Str = embed "golden/three_prices.txt"
-const ruled_shared: Str = embed "golden/ruled_shared.txt"
-const plain_share: Str = embed "golden/plain_share.txt"
-const whole_season: Str = embed "golden/whole_season.txt"
-const season_resumed: Str = embed "golden/season_resumed.txt"
-const old_save_resumed: Str = embed "golden/old_save_resumed.txt"
-const old_save: Str = embed "golden/old_save.json"
-const undo_slip: Str = embed "golden/undo_slip.txt"
-const undo_figs: Str = embed "golden/undo_figs.txt"
-const undo_past_looks: Str = embed "golden/undo_past_looks.txt"
-const undo_rest: Str = embed "golden/undo_rest.txt"
-const undo_saved: Str = embed "golden/undo_saved.txt"
-const undo_resumed: Str = embed "golden/undo_resumed.txt"
-const undo_resumed_again: Str = embed "golden/undo_resumed_again.txt"
-const title_as_attack: Str = embed "golden/title_as_attack.txt"
-const own_title_as_attack: Str = embed "golden/own_title_as_attack.txt"
-const title_either_way: Str = embed "golden/title_either_way.txt"
-const concession_week: Str = embed "golden/concession_week.txt"
-const concession_week_resumed: Str = embed "golden/concession_week_resumed.txt"
-const concession_fortnight: Str = embed "golden/concession_fortnight.txt"
-
-fn printing(stdout: Str) -> CommandResult { CommandResult { exit_code: 0, stdout } }
-
-test "he refuses an offer below his price, and takes one that meets it" with scenarios {
-  with_game(() => {
-    input = "share 0\nshare 15\nshare x\nshare 5\nshare 4\nshare 4\nnext\n"
-    expect run_command("--season --seed 4", input) == printing(haggling)
-  })
-}
-
-test "his price falls as the verdict turns against him" with scenarios {
-  with_game(() => {
-    input = "attack A with 4\nattack C with 6\nshare 7\nclaim 9\nshare 10\nshare 9\n"
-    expect run_command("--season --seed 19", input) == printing(three_prices)
-  })
-}
-
-test "his price looks a move ahead, and the sloth eats the odd fig" with scenarios {
-  with_game(() => {
-    input = "attack A with 5\nattack C with 9\nshare 5\nclaim 4\nattack G with 11\nrest\nfigs\n"
-    expect run_command("--season --seed 6", input) == printing(ruled_shared)
-  })
-}
-
-test "conceding brings no fig back, and a plain share halves the rest" with scenarios {
-  with_game(() => {
-    input = "attack A with 4\nattack C with 6\nclaim 9\nconcede E\nshare\n"
-    expect run_command("--season --seed 19", input) == printing(plain_share)
-  })
-}
-
-test "a whole season is played to its end, and resumed there" with scenarios {
-  with_game(() => {
-    input = "attack A with 4\nattack C with 6\nclaim 9\nrest\nnext\n"
-      + "share 5\nnext\nrest\nnext\nshare 8\nnext\nshare 7\nnext\nshare 6\nnext\nshare 4\nnext\n"
-    expect run_command("feud.json --season --seed 19", input) == printing(whole_season)
-    expect run_command("feud.json", input: "next\nrest\nfigs\n") == printing(season_resumed)
-  })
-}
-
-test "a file from before there were seasons is an endless game" with scenarios {
-  with_game(() => {
-    write_file("old.json", old_save)
-    refused = run_command("old.json --season", input: "rest\n")
-    expect refused.exit_code == 2 and refused.stdout == "" and refused.stderr.contains("season")
-    expect run_command("old.json", input: "figs\nshare 5\n") == printing(old_save_resumed)
-    expect read_file("old.json") == old_save
-  })
-}
-
-test "a slip is taken back, with his reply" with scenarios {
-  with_game(() => {
-    input = "undo\nattack A with 5\nundo\nundo\nattack A with 6\n"
-    expect run_command("--seed 4", input) == printing(undo_slip)
-  })
-}
-
-test "undo puts the figs back on the tree, and goes back one move only" with scenarios {
-  with_game(() => {
-    input = "attack A with 4\nattack C with 6\nundo\nundo\nattack C with 6\n"
-    expect run_command("--season --seed 19", input) == printing(undo_figs)
-  })
-}
-
-test "undo reaches past looks and refusals, but not into a morning that has ended" with scenarios {
-  with_game(() => {
-    input =
-      "attack A with 6\nhint\nclaim 99\nshare\nshare 12\nundo 2\nundo\nshare 4\nundo\nnext\nundo\n"
-    expect run_command("--season --seed 4", input) == printing(undo_past_looks)
-  })
-}
-
-test "a rest is taken back like any other move" with scenarios {
-  with_game(() => {
-    expect run_command("--seed 4", input: "claim 7\nrest\nundo\n") == printing(undo_rest)
-  })
-}
-
-test "an undo is saved, and a resumed game has nothing to take back" with scenarios {
-  with_game(() => {
-    input = "attack A with 4\nclaim 9\nundo\n"
-    expect run_command("feud.json --season --seed 19", input) == printing(undo_saved)
-    expect run_command("feud.json", input: "undo\nattack C with 6\n") == printing(undo_resumed)
-    expect run_command("feud.json", input: "undo\n") == printing(undo_resumed_again)
-  })
-}
-
-test "a title that he tells as an attack is called his title" with scenarios {
-  with_game(() => {
-    input = "attack A with 8\nclaim 6\n"
-    expect run_command("--seed 1973", input) == printing(title_as_attack)
-  })
-}
-
-test "a title that the player tells as an attack is called the player's title" with scenarios {
-  with_game(() => {
-    input = "claim 4\nattack C with 5\n"
-    expect run_command("--seed 86", input) == printing(own_title_as_attack)
-  })
-}
-
-test "a title's note only names a target if it was told as an attack" with scenarios {
-  with_game(() => {
-    input = "attack A with 1\nundo\nclaim 1\n"
-    expect run_command("--season --seed 53", input) == printing(title_either_way)
-  })
-}
-
-test "his concession gets a count of days once its event is a week old, and after resuming"
-    with scenarios {
-  with_game(() => {
-    input = "3\na 2\n11\ne 6\nrest\nnext\nconcessions\nrest\nconcessions\nnext\nconcessions\n"
-      + "rest\nnext\nconcessions\n"
-    expect run_command("feud.json --season --seed 1991", input) == printing(concession_week)
-    expect run_command("feud.json", input: "concessions\nrest\nconcessions\n")
-      == printing(concession_week_resumed)
-  })
-}
-
-test "so does the player's in an endless game, where two weeks are counted in days" with scenarios {
-  with_game(() => {
-    input = "attack A with 6\nconcede B\nundo\n"
-      + "rest\nnext\n".repeat(3)
-      + "concessions\nrest\nnext\nconcessions\n"
-      + "rest\nnext\n".repeat(7)
-      + "claim 7\nconcede B\nconcessions\n"
-    expect run_command("--seed 4", input) == printing(concession_fortnight)
   })
 }

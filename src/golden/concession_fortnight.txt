@@ -1,3 +1,4 @@
+$ tmp/main --seed 4
 THE FIG TREE DISPUTE
 
 You speak for the capuchins, and the old sloth is judge. To have the tree to
@@ -26,6 +27,7 @@ Howler:  HOO-HOO-HOOO! The tree is ours! On Friday we made the first visit to
          [A is his title to the tree.]
 Sloth:   Only his A stands. As things are, the tree is theirs.
 -- You have 4 breaths, and he has 3. Claim, attack, concede, share or rest.
+> attack A with 6
 You:     The coati, of all creatures! On Friday the coati slept from dawn to
          dusk. The iguana heard of it.
          [B attacks the witness of his A. His A is knocked down.]
@@ -35,12 +37,15 @@ Howler:  You thought A was down? Who believes the iguana? On Friday the iguana
          rescued.]
 Sloth:   His A and his C stand. As things are, the tree is theirs.
 -- You have 3 breaths, and he has 2. Claim, attack, concede, share or rest.
+> concede B
 You:     I concede B.
          [You may never rely on it again.]
 Sloth:   His A and his C stand. As things are, the tree is theirs.
 -- You have 4 breaths, and he has 2. Claim, attack, concede, share or rest.
+> undo
 That move brought a concession, and a concession can't be taken back.
 -- You have 4 breaths, and he has 2. Claim, attack, concede, share or rest.
+> rest
 
 The sloth unhooks one arm, and sums up.
   A  His title, RESCUED. Nothing attacks it.
@@ -53,6 +58,7 @@ Sloth:   The howlers eat today.
 Sloth:   Had every story been told... only sharing would be defensible.
 Mornings so far: 0 yours, 1 theirs, 0 shared.
 -- Type next for another dawn, or quit.
+> next
 === Morning 2, Tuesday ===
 Rain drips from leaf to leaf. The sloth opens one eye.
 
@@ -76,6 +82,7 @@ Howler:  Go home, little monkeys! On Saturday you promised us the tree. The
          [A is his title to the tree.]
 Sloth:   Only his A stands. As things are, the tree is theirs.
 -- You have 4 breaths, and he has 3. Claim, attack, concede, share or rest.
+> rest
 
 The sloth unhooks one arm, and sums up.
   A  His title, STANDING. Nothing attacks it.
@@ -86,6 +93,7 @@ Sloth:   The howlers eat today.
 Sloth:   Had every story been told... only sharing would be defensible.
 Mornings so far: 0 yours, 2 theirs, 0 shared.
 -- Type next for another dawn, or quit.
+> next
 === Morning 3, Wednesday ===
 The figs have ripened overnight, and everybody knows it.
 
@@ -110,6 +118,7 @@ Howler:  Paws OFF our figs! On Tuesday you promised us the tree. The agouti saw
          [A is his title to the tree.]
 Sloth:   Only his A stands. As things are, the tree is theirs.
 -- You have 4 breaths, and he has 3. Claim, attack, concede, share or rest.
+> rest
 
 The sloth unhooks one arm, and sums up.
   A  His title, STANDING. Nothing attacks it.
@@ -120,6 +129,7 @@ Sloth:   The howlers eat today.
 Sloth:   Had every story been told... the tree would be theirs.
 Mornings so far: 0 yours, 3 theirs, 0 shared.
 -- Type next for another dawn, or quit.
+> next
 === Morning 4, Thursday ===
 A red sun climbs the ridge. The branches across the gap are already shaking.
 
@@ -144,8 +154,10 @@ Howler:  HOO-HOO-HOOO! The tree is ours! On Monday you promised us the tree.
          [A is his title to the tree.]
 Sloth:   Only his A stands. As things are, the tree is theirs.
 -- You have 4 breaths, and he has 3. Claim, attack, concede, share or rest.
+> concessions
 Morning 1: you gave up saying that on Friday the coati slept from dawn to dusk.
 -- You have 4 breaths, and he has 3. Claim, attack, concede, share or rest.
+> rest
 
 The sloth unhooks one arm, and sums up.
   A  His title, STANDING. Nothing attacks it.
@@ -156,6 +168,7 @@ Sloth:   The howlers eat today.
 Sloth:   Had every story been told... the tree would be yours.
 Mornings so far: 0 yours, 4 theirs, 0 shared.
 -- Type next for another dawn, or quit.
+> next
 === Morning 5, Friday ===
 The frogs fall quiet. The sloth has moved nearly a yard since yesterday.
 
@@ -177,9 +190,11 @@ Howler:  Go home, little monkeys! On Saturday we did you a favor by warning of
          [A is his title to the tree.]
 Sloth:   Only his A stands. As things are, the tree is theirs.
 -- You have 4 breaths, and he has 3. Claim, attack, concede, share or rest.
+> concessions
 Morning 1: you gave up saying that on Friday, 7 days ago, the coati slept from
            dawn to dusk.
 -- You have 4 breaths, and he has 3. Claim, attack, concede, share or rest.
+> rest
 
 The sloth unhooks one arm, and sums up.
   A  His title, STANDING. Nothing attacks it.
@@ -190,6 +205,7 @@ Sloth:   The howlers eat today.
 Sloth:   Had every story been told... only sharing would be defensible.
 Mornings so far: 0 yours, 5 theirs, 0 shared.
 -- Type next for another dawn, or quit.
+> next
 === Morning 6, Saturday ===
 Mist lifts off the canopy. Something very loud clears its throat.
 
@@ -211,6 +227,7 @@ Howler:  Paws OFF our figs! On Thursday we did you a favor by warning of an
          [A is his title to the tree.]
 Sloth:   Only his A stands. As things are, the tree is theirs.
 -- You have 4 breaths, and he has 3. Claim, attack, concede, share or rest.
+> rest
 
 The sloth unhooks one arm, and sums up.
   A  His title, STANDING. Nothing attacks it.
@@ -221,6 +238,7 @@ Sloth:   The howlers eat today.
 Sloth:   Had every story been told... only sharing would be defensible.
 Mornings so far: 0 yours, 6 theirs, 0 shared.
 -- Type next for another dawn, or quit.
+> next
 === Morning 7, Sunday ===
 Rain drips from leaf to leaf. The sloth opens one eye.
 
@@ -242,6 +260,7 @@ Howler:  HOO-HOO-HOOO! The tree is ours! On Wednesday we did you a favor by
          [A is his title to the tree.]
 Sloth:   Only his A stands. As things are, the tree is theirs.
 -- You have 4 breaths, and he has 3. Claim, attack, concede, share or rest.
+> rest
 
 The sloth unhooks one arm, and sums up.
   A  His title, STANDING. Nothing attacks it.
@@ -252,6 +271,7 @@ Sloth:   The howlers eat today.
 Sloth:   Had every story been told... only sharing would be defensible.
 Mornings so far: 0 yours, 7 theirs, 0 shared.
 -- Type next for another dawn, or quit.
+> next
 === Morning 8, Monday ===
 The figs have ripened overnight, and everybody knows it.
 
@@ -275,6 +295,7 @@ Howler:  Go home, little monkeys! On Friday we did you a favor by warning of an
          [A is his title to the tree.]
 Sloth:   Only his A stands. As things are, the tree is theirs.
 -- You have 4 breaths, and he has 3. Claim, attack, concede, share or rest.
+> rest
 
 The sloth unhooks one arm, and sums up.
   A  His title, STANDING. Nothing attacks it.
@@ -285,6 +306,7 @@ Sloth:   The howlers eat today.
 Sloth:   Had every story been told... the tree would be yours.
 Mornings so far: 0 yours, 8 theirs, 0 shared.
 -- Type next for another dawn, or quit.
+> next
 === Morning 9, Tuesday ===
 A red sun climbs the ridge. The branches across the gap are already shaking.
 
@@ -306,6 +328,7 @@ Howler:  Paws OFF our figs! On Wednesday we made the first visit to the tree.
          [A is his title to the tree.]
 Sloth:   Only his A stands. As things are, the tree is theirs.
 -- You have 4 breaths, and he has 3. Claim, attack, concede, share or rest.
+> rest
 
 The sloth unhooks one arm, and sums up.
   A  His title, STANDING. Nothing attacks it.
@@ -316,6 +339,7 @@ Sloth:   The howlers eat today.
 Sloth:   Had every story been told... only sharing would be defensible.
 Mornings so far: 0 yours, 9 theirs, 0 shared.
 -- Type next for another dawn, or quit.
+> next
 === Morning 10, Wednesday ===
 The frogs fall quiet. The sloth has moved nearly a yard since yesterday.
 
@@ -337,6 +361,7 @@ Howler:  HOO-HOO-HOOO! The tree is ours! On Friday you promised us the tree.
          [A is his title to the tree.]
 Sloth:   Only his A stands. As things are, the tree is theirs.
 -- You have 4 breaths, and he has 3. Claim, attack, concede, share or rest.
+> rest
 
 The sloth unhooks one arm, and sums up.
   A  His title, STANDING. Nothing attacks it.
@@ -347,6 +372,7 @@ Sloth:   The howlers eat today.
 Sloth:   Had every story been told... only sharing would be defensible.
 Mornings so far: 0 yours, 10 theirs, 0 shared.
 -- Type next for another dawn, or quit.
+> next
 === Morning 11, Thursday ===
 Mist lifts off the canopy. Something very loud clears its throat.
 
@@ -368,6 +394,7 @@ Howler:  Go home, little monkeys! On Tuesday you promised us the tree. The
          [A is his title to the tree.]
 Sloth:   Only his A stands. As things are, the tree is theirs.
 -- You have 4 breaths, and he has 3. Claim, attack, concede, share or rest.
+> rest
 
 The sloth unhooks one arm, and sums up.
   A  His title, STANDING. Nothing attacks it.
@@ -378,6 +405,7 @@ Sloth:   The howlers eat today.
 Sloth:   Had every story been told... only sharing would be defensible.
 Mornings so far: 0 yours, 11 theirs, 0 shared.
 -- Type next for another dawn, or quit.
+> next
 === Morning 12, Friday ===
 Rain drips from leaf to leaf. The sloth opens one eye.
 
@@ -399,6 +427,7 @@ Howler:  Paws OFF our figs! On Sunday we made the first visit to the tree. The
          [A is his title to the tree.]
 Sloth:   Only his A stands. As things are, the tree is theirs.
 -- You have 4 breaths, and he has 3. Claim, attack, concede, share or rest.
+> claim 7
 You:     The figs are ours. On Monday you promised us the tree. The macaw heard
          of it.
          [B is your title to the tree.]
@@ -407,10 +436,12 @@ Howler:  B hangs by a rumor. The macaw, of all creatures! On Monday the macaw
          [C attacks the witness of your B. Your B is knocked down.]
 Sloth:   His A and his C stand. As things are, the tree is theirs.
 -- You have 3 breaths, and he has 2. Claim, attack, concede, share or rest.
+> concede B
 You:     I concede B.
          [You may never rely on it again.]
 Sloth:   His A and his C stand. As things are, the tree is theirs.
 -- You have 4 breaths, and he has 2. Claim, attack, concede, share or rest.
+> concessions
 Morning 1: you gave up saying that on Friday, 14 days ago, the coati slept from
            dawn to dusk.
 Morning 12: you gave up saying that on Monday they promised you the tree.

@@ -1,3 +1,4 @@
+$ tmp/main --season --seed 4
 THE FIG TREE DISPUTE
 
 You speak for the capuchins, and the old sloth is judge. To have the tree to
@@ -31,20 +32,25 @@ Howler:  HOO-HOO-HOOO! The tree is ours! On Friday we made the first visit to
 Sloth:   Only his A stands. As things are, the tree is theirs.
 Figs: 15 on the tree, 0 yours, 0 theirs. Each troop needs 48.
 -- You have 4 breaths, and he has 3. Claim, attack, concede, share or rest.
+> share 0
 Ask for at least one fig, and leave him at least one.
 Figs: 15 on the tree, 0 yours, 0 theirs. Each troop needs 48.
 -- You have 4 breaths, and he has 3. Claim, attack, concede, share or rest.
+> share 15
 Ask for at least one fig, and leave him at least one.
 Figs: 15 on the tree, 0 yours, 0 theirs. Each troop needs 48.
 -- You have 4 breaths, and he has 3. Claim, attack, concede, share or rest.
+> share x
 Say it like this: share 5
 Figs: 15 on the tree, 0 yours, 0 theirs. Each troop needs 48.
 -- You have 4 breaths, and he has 3. Claim, attack, concede, share or rest.
+> share 5
 You:     We'll take 5 of the 15 figs, and leave you 10.
 Howler:  Never! I'll take no fewer than 11.
 Sloth:   Only his A stands. As things are, the tree is theirs.
 Figs: 15 on the tree, 0 yours, 0 theirs. Each troop needs 48.
 -- You have 4 breaths, and he has 3. Claim, attack, concede, share or rest.
+> share 4
 You:     We'll take 4 of the 15 figs, and leave you 11.
 Howler:  Done!
 
@@ -58,9 +64,11 @@ Mornings so far: 0 yours, 0 theirs, 1 shared.
 Monday: 16 figs. You 4, they 11, bats 1, sloth 0.
 Figs: 0 on the tree, 4 yours, 11 theirs. Each troop needs 48.
 -- Type next for another dawn, or quit.
+> share 4
 The sloth has ruled on this morning.
 Figs: 0 on the tree, 4 yours, 11 theirs. Each troop needs 48.
 -- Type next for another dawn, or quit.
+> next
 === Morning 2, Tuesday ===
 Rain drips from leaf to leaf. The sloth opens one eye.
 

@@ -1,3 +1,4 @@
+$ tmp/main old.json
 === Morning 1, Monday ===
 What your troop has been told (* is a title to the tree):
   1* Thu: You did them a favor by warning of a boa (iguana saw it).
@@ -21,8 +22,10 @@ What your troop has been told (* is a title to the tree):
 Sloth:   His A and his C stand. As things are, the tree is theirs.
 Mornings so far: 0 yours, 0 theirs, 0 shared.
 -- You have 3 breaths, and he has 2. Claim, attack, concede, share or rest.
+> figs
 The sloth blinks slowly. Type `help` to see what you can say.
 -- You have 3 breaths, and he has 2. Claim, attack, concede, share or rest.
+> share 5
 Say it like this: share
 -- You have 3 breaths, and he has 2. Claim, attack, concede, share or rest.
 The sloth is already asleep. This was history 4.

@@ -1,3 +1,4 @@
+$ tmp/main --seed 86
 THE FIG TREE DISPUTE
 
 You speak for the capuchins, and the old sloth is judge. To have the tree to
@@ -26,6 +27,7 @@ Howler:  HOO-HOO-HOOO! The tree is ours! On Sunday we did you a favor by
          [A is his title to the tree.]
 Sloth:   Only his A stands. As things are, the tree is theirs.
 -- You have 4 breaths, and he has 3. Claim, attack, concede, share or rest.
+> claim 4
 You:     We have a right to this tree. On Friday we did you a favor by warning
          of army ants. The iguana heard of it.
          [B is your title to the tree.]
@@ -35,6 +37,7 @@ Howler:  B hangs by a rumor. It can't be true. On Friday we were away all day,
 Sloth:   Only his A stands. B and C merely circle, and are undecided. As things
          are, the tree is theirs.
 -- You have 3 breaths, and he has 2. Claim, attack, concede, share or rest.
+> attack C with 5
 You:     It can't be true. On Friday you promised us the tree. The iguana heard
          of it.
          [D is your title to the tree, and attacks the fact of his C. Your D is

@@ -1,3 +1,4 @@
+$ tmp/main --season --seed 6
 THE FIG TREE DISPUTE
 
 You speak for the capuchins, and the old sloth is judge. To have the tree to
@@ -31,6 +32,7 @@ Howler:  HOO-HOO-HOOO! The tree is ours! On Wednesday we made the first visit
 Sloth:   Only his A stands. As things are, the tree is theirs.
 Figs: 15 on the tree, 0 yours, 0 theirs. Each troop needs 48.
 -- You have 4 breaths, and he has 3. Claim, attack, concede, share or rest.
+> attack A with 5
 You:     True or not, it doesn't count. On Wednesday the tree was bare, and not
          worth a visit. The iguana glimpsed it.
          [B attacks the relevance of his A. His A is knocked down.]
@@ -41,6 +43,7 @@ Howler:  You thought A was down? Who believes the iguana? On Thursday the
 Sloth:   His A and his C stand. As things are, the tree is theirs.
 Figs: 13 on the tree, 0 yours, 0 theirs. Each troop needs 48.
 -- You have 3 breaths, and he has 2. Claim, attack, concede, share or rest.
+> attack C with 9
 You:     You've left out the rest. On Thursday the iguana's tall tale turned
          out to be true. The agouti saw it.
          [D attacks the relevance of his C. His A and his C are knocked down.
@@ -52,12 +55,14 @@ Sloth:   Only your D stands. B and E merely circle, and are undecided. That
          leaves A undecided too. As things are, you would share.
 Figs: 11 on the tree, 0 yours, 0 theirs. Each troop needs 48.
 -- You have 2 breaths, and he has 1. Claim, attack, concede, share or rest.
+> share 5
 You:     We'll take 5 of the 11 figs, and leave you 6.
 Howler:  Never! I'll take no fewer than 8.
 Sloth:   Only your D stands. B and E merely circle, and are undecided. That
          leaves A undecided too. As things are, you would share.
 Figs: 11 on the tree, 0 yours, 0 theirs. Each troop needs 48.
 -- You have 2 breaths, and he has 1. Claim, attack, concede, share or rest.
+> claim 4
 You:     The figs are ours. On Wednesday you promised us the tree. The kinkajou
          saw it.
          [F is your title to the tree.]
@@ -68,6 +73,7 @@ Sloth:   Your D and his G stand. B and E merely circle, and are undecided. That
          leaves A undecided too. As things are, you would share.
 Figs: 9 on the tree, 0 yours, 0 theirs. Each troop needs 48.
 -- You have 1 breath, and he has 0. Claim, attack, concede, share or rest.
+> attack G with 11
 You:     Who believes the toucan? On Sunday the toucan took your bribe of
          beetles. The agouti heard of it.
          [H attacks the witness of his G. His G is knocked down. Your F is
@@ -82,6 +88,7 @@ Sloth:   His A, his C, his E, your F and his I stand. As things are, you would
          share.
 Figs: 7 on the tree, 0 yours, 0 theirs. Each troop needs 48.
 -- You have 0 breaths, and he has 0. Concede, share or rest.
+> rest
 
 The sloth unhooks one arm, and sums up.
   A  His title, RESCUED. B is beaten by C and E.
@@ -108,6 +115,7 @@ Mornings so far: 0 yours, 0 theirs, 1 shared.
 Monday: 16 figs. You 3, they 3, bats 9, sloth 1.
 Figs: 0 on the tree, 3 yours, 3 theirs. Each troop needs 48.
 -- Type next for another dawn, or quit.
+> figs
 Monday: 16 figs. You 3, they 3, bats 9, sloth 1.
 Tuesday: 20 figs.
 Wednesday: 24 figs.

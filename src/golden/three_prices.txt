@@ -1,3 +1,4 @@
+$ tmp/main --season --seed 19
 THE FIG TREE DISPUTE
 
 You speak for the capuchins, and the old sloth is judge. To have the tree to
@@ -31,6 +32,7 @@ Howler:  HOO-HOO-HOOO! The tree is ours! On Sunday we did you a favor by
 Sloth:   Only his A stands. As things are, the tree is theirs.
 Figs: 15 on the tree, 0 yours, 0 theirs. Each troop needs 48.
 -- You have 4 breaths, and he has 3. Claim, attack, concede, share or rest.
+> attack A with 4
 You:     The kinkajou, of all creatures! On Friday the kinkajou was caught
          telling a tall tale. The iguana saw it.
          [B attacks the witness of his A. His A is knocked down.]
@@ -40,6 +42,7 @@ Howler:  Never mind all that. We have another right! On Friday you promised us
 Sloth:   Your B and his C stand. As things are, the tree is theirs.
 Figs: 13 on the tree, 0 yours, 0 theirs. Each troop needs 48.
 -- You have 3 breaths, and he has 2. Claim, attack, concede, share or rest.
+> attack C with 6
 You:     Who believes the toucan? On Saturday the toucan took your bribe of
          grubs. The agouti heard of it.
          [D attacks the witness of his C. His C is knocked down.]
@@ -47,11 +50,13 @@ You:     Who believes the toucan? On Saturday the toucan took your bribe of
 Sloth:   Your B and your D stand. As things are, you would share.
 Figs: 12 on the tree, 0 yours, 0 theirs. Each troop needs 48.
 -- You have 2 breaths, and he has 2. Claim, attack, concede, share or rest.
+> share 7
 You:     We'll take 7 of the 12 figs, and leave you 5.
 Howler:  Never! I'll take no fewer than 6.
 Sloth:   Your B and your D stand. As things are, you would share.
 Figs: 12 on the tree, 0 yours, 0 theirs. Each troop needs 48.
 -- You have 2 breaths, and he has 2. Claim, attack, concede, share or rest.
+> claim 9
 You:     The figs are ours. On Sunday you promised us the tree. The toucan saw
          it.
          [E is your title to the tree.]
@@ -59,11 +64,13 @@ You:     The figs are ours. On Sunday you promised us the tree. The toucan saw
 Sloth:   Your B, your D and your E stand. As things are, the tree is yours.
 Figs: 11 on the tree, 0 yours, 0 theirs. Each troop needs 48.
 -- You have 1 breath, and he has 2. Claim, attack, concede, share or rest.
+> share 10
 You:     We'll take 10 of the 11 figs, and leave you 1.
 Howler:  Never! I'll take no fewer than 2.
 Sloth:   Your B, your D and your E stand. As things are, the tree is yours.
 Figs: 11 on the tree, 0 yours, 0 theirs. Each troop needs 48.
 -- You have 1 breath, and he has 2. Claim, attack, concede, share or rest.
+> share 9
 You:     We'll take 9 of the 11 figs, and leave you 2.
 Howler:  Done!
 

@@ -1,3 +1,4 @@
+$ tmp/main --seed 1973
 THE FIG TREE DISPUTE
 
 You speak for the capuchins, and the old sloth is judge. To have the tree to
@@ -26,6 +27,7 @@ Howler:  HOO-HOO-HOOO! The tree is ours! On Friday you promised us the tree.
          [A is his title to the tree.]
 Sloth:   Only his A stands. As things are, the tree is theirs.
 -- You have 4 breaths, and he has 3. Claim, attack, concede, share or rest.
+> attack A with 8
 You:     The coati, of all creatures! On Friday the coati slept from dawn to
          dusk. The toucan heard of it.
          [B attacks the witness of his A. His A is knocked down.]
@@ -35,6 +37,7 @@ Howler:  B hangs by a rumor. It can't be true. On Friday the coati never slept
 Sloth:   Nothing stands. B and C merely circle, and are undecided. That leaves
          A undecided too. As things are, you would share.
 -- You have 3 breaths, and he has 2. Claim, attack, concede, share or rest.
+> claim 6
 You:     Move over. On Friday we made the first visit to the tree. The kinkajou
          heard of it.
          [D is your title to the tree.]

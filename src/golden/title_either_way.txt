@@ -1,3 +1,4 @@
+$ tmp/main --season --seed 53
 THE FIG TREE DISPUTE
 
 You speak for the capuchins, and the old sloth is judge. To have the tree to
@@ -31,6 +32,7 @@ Howler:  HOO-HOO-HOOO! The tree is ours! On Wednesday we made the first visit
 Sloth:   Only his A stands. As things are, the tree is theirs.
 Figs: 15 on the tree, 0 yours, 0 theirs. Each troop needs 48.
 -- You have 4 breaths, and he has 3. Claim, attack, concede, share or rest.
+> attack A with 1
 You:     Not so! On Wednesday we made the first visit to the tree. The toucan
          glimpsed it.
          [B is your title to the tree, and attacks the fact of his A. His A and
@@ -42,10 +44,12 @@ Sloth:   Only his C stands. A and B merely circle, and are undecided. As things
          are, the tree is theirs.
 Figs: 13 on the tree, 0 yours, 0 theirs. Each troop needs 48.
 -- You have 3 breaths, and he has 2. Claim, attack, concede, share or rest.
+> undo
 The sloth wasn't listening anyway. Your last move is taken back.
 Sloth:   Only his A stands. As things are, the tree is theirs.
 Figs: 15 on the tree, 0 yours, 0 theirs. Each troop needs 48.
 -- You have 4 breaths, and he has 3. Claim, attack, concede, share or rest.
+> claim 1
 You:     We have a right to this tree. On Wednesday we made the first visit to
          the tree. The toucan glimpsed it.
          [B is your title to the tree. His A and your B are undecided.]

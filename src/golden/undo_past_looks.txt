@@ -1,3 +1,4 @@
+$ tmp/main --season --seed 4
 THE FIG TREE DISPUTE
 
 You speak for the capuchins, and the old sloth is judge. To have the tree to
@@ -31,6 +32,7 @@ Howler:  HOO-HOO-HOOO! The tree is ours! On Friday we made the first visit to
 Sloth:   Only his A stands. As things are, the tree is theirs.
 Figs: 15 on the tree, 0 yours, 0 theirs. Each troop needs 48.
 -- You have 4 breaths, and he has 3. Claim, attack, concede, share or rest.
+> attack A with 6
 You:     The coati, of all creatures! On Friday the coati slept from dawn to
          dusk. The iguana heard of it.
          [B attacks the witness of his A. His A is knocked down.]
@@ -41,32 +43,39 @@ Howler:  You thought A was down? Who believes the iguana? On Friday the iguana
 Sloth:   His A and his C stand. As things are, the tree is theirs.
 Figs: 13 on the tree, 0 yours, 0 theirs. Each troop needs 48.
 -- You have 3 breaths, and he has 2. Claim, attack, concede, share or rest.
+> hint
 4 attacks the witness of A.
 5 attacks the relevance of A.
 8 attacks the witness of C.
 Titles that you could claim: 1, 2 and 7.
 Figs: 13 on the tree, 0 yours, 0 theirs. Each troop needs 48.
 -- You have 3 breaths, and he has 2. Claim, attack, concede, share or rest.
+> claim 99
 You have no report 99. Type `list` to see them.
 Figs: 13 on the tree, 0 yours, 0 theirs. Each troop needs 48.
 -- You have 3 breaths, and he has 2. Claim, attack, concede, share or rest.
+> share
 You:     There are figs enough for both of us. Shall we share?
 Howler:  Share? I can smell victory from here!
 Sloth:   His A and his C stand. As things are, the tree is theirs.
 Figs: 13 on the tree, 0 yours, 0 theirs. Each troop needs 48.
 -- You have 3 breaths, and he has 2. Claim, attack, concede, share or rest.
+> share 12
 You:     We'll take 12 of the 13 figs, and leave you 1.
 Howler:  Never! I'll take no fewer than 9.
 Sloth:   His A and his C stand. As things are, the tree is theirs.
 Figs: 13 on the tree, 0 yours, 0 theirs. Each troop needs 48.
 -- You have 3 breaths, and he has 2. Claim, attack, concede, share or rest.
+> undo 2
 Say it like this: undo
 Figs: 13 on the tree, 0 yours, 0 theirs. Each troop needs 48.
 -- You have 3 breaths, and he has 2. Claim, attack, concede, share or rest.
+> undo
 The sloth wasn't listening anyway. Your last move is taken back.
 Sloth:   Only his A stands. As things are, the tree is theirs.
 Figs: 15 on the tree, 0 yours, 0 theirs. Each troop needs 48.
 -- You have 4 breaths, and he has 3. Claim, attack, concede, share or rest.
+> share 4
 You:     We'll take 4 of the 15 figs, and leave you 11.
 Howler:  Done!
 
@@ -80,9 +89,11 @@ Mornings so far: 0 yours, 0 theirs, 1 shared.
 Monday: 16 figs. You 4, they 11, bats 1, sloth 0.
 Figs: 0 on the tree, 4 yours, 11 theirs. Each troop needs 48.
 -- Type next for another dawn, or quit.
+> undo
 The sloth has ruled on this morning.
 Figs: 0 on the tree, 4 yours, 11 theirs. Each troop needs 48.
 -- Type next for another dawn, or quit.
+> next
 === Morning 2, Tuesday ===
 Rain drips from leaf to leaf. The sloth opens one eye.
 
@@ -107,6 +118,7 @@ Howler:  Go home, little monkeys! On Friday we made the first visit to the
 Sloth:   Only his A stands. As things are, the tree is theirs.
 Figs: 19 on the tree, 4 yours, 11 theirs. Each troop needs 48.
 -- You have 4 breaths, and he has 3. Claim, attack, concede, share or rest.
+> undo
 There's nothing to take back.
 Figs: 19 on the tree, 4 yours, 11 theirs. Each troop needs 48.
 -- You have 4 breaths, and he has 3. Claim, attack, concede, share or rest.

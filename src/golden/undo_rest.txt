@@ -1,3 +1,4 @@
+$ tmp/main --seed 4
 THE FIG TREE DISPUTE
 
 You speak for the capuchins, and the old sloth is judge. To have the tree to
@@ -26,6 +27,7 @@ Howler:  HOO-HOO-HOOO! The tree is ours! On Friday we made the first visit to
          [A is his title to the tree.]
 Sloth:   Only his A stands. As things are, the tree is theirs.
 -- You have 4 breaths, and he has 3. Claim, attack, concede, share or rest.
+> claim 7
 You:     We have a right to this tree. On Friday you promised us the tree. The
          agouti saw it.
          [B is your title to the tree.]
@@ -35,12 +37,14 @@ Howler:  B looks sturdy, but listen. It can't be true. On Friday we were away
 Sloth:   Nothing stands. B and C merely circle, and are undecided. That leaves
          A undecided too. As things are, you would share.
 -- You have 3 breaths, and he has 2. Claim, attack, concede, share or rest.
+> rest
 Howler:  Never mind all that. We have another right! On Saturday we did you a
          favor by warning of an eagle. The coati glimpsed it.
          [D is his title to the tree.]
 Sloth:   Only his D stands. B and C merely circle, and are undecided. That
          leaves A undecided too. As things are, the tree is theirs.
 -- You have 3 breaths, and he has 1. Claim, attack, concede, share or rest.
+> undo
 The sloth wasn't listening anyway. Your last move is taken back.
 Sloth:   Nothing stands. B and C merely circle, and are undecided. That leaves
          A undecided too. As things are, you would share.

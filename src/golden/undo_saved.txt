@@ -1,3 +1,4 @@
+$ tmp/main feud.json --season --seed 19
 THE FIG TREE DISPUTE
 
 You speak for the capuchins, and the old sloth is judge. To have the tree to
@@ -31,6 +32,7 @@ Howler:  HOO-HOO-HOOO! The tree is ours! On Sunday we did you a favor by
 Sloth:   Only his A stands. As things are, the tree is theirs.
 Figs: 15 on the tree, 0 yours, 0 theirs. Each troop needs 48.
 -- You have 4 breaths, and he has 3. Claim, attack, concede, share or rest.
+> attack A with 4
 You:     The kinkajou, of all creatures! On Friday the kinkajou was caught
          telling a tall tale. The iguana saw it.
          [B attacks the witness of his A. His A is knocked down.]
@@ -40,6 +42,7 @@ Howler:  Never mind all that. We have another right! On Friday you promised us
 Sloth:   Your B and his C stand. As things are, the tree is theirs.
 Figs: 13 on the tree, 0 yours, 0 theirs. Each troop needs 48.
 -- You have 3 breaths, and he has 2. Claim, attack, concede, share or rest.
+> claim 9
 You:     Move over. On Sunday you promised us the tree. The toucan saw it.
          [D is your title to the tree.]
 Howler:  I have more where that came from! On Sunday we made the first visit to
@@ -48,8 +51,84 @@ Howler:  I have more where that came from! On Sunday we made the first visit to
 Sloth:   Your B, his C, your D and his E stand. As things are, you would share.
 Figs: 11 on the tree, 0 yours, 0 theirs. Each troop needs 48.
 -- You have 2 breaths, and he has 1. Claim, attack, concede, share or rest.
+> undo
 The sloth wasn't listening anyway. Your last move is taken back.
 Sloth:   Your B and his C stand. As things are, the tree is theirs.
 Figs: 13 on the tree, 0 yours, 0 theirs. Each troop needs 48.
 -- You have 3 breaths, and he has 2. Claim, attack, concede, share or rest.
+The sloth is already asleep. This was history 19.
+$ tmp/main feud.json
+=== Morning 1, Monday ===
+What your troop has been told (* is a title to the tree):
+  1  Wed: The kinkajou took their bribe of beetles (macaw glimpsed it).
+  2  Thu: The iguana was caught telling a tall tale (kinkajou glimpsed it).
+  3* Thu: You made the first visit to the tree (coati heard of it).
+  4  Fri: The kinkajou was caught telling a tall tale (iguana saw it). [said as
+     B]
+  5* Fri: You did them a favor by warning of army ants (toucan saw it).
+  6  Sat: The toucan took their bribe of grubs (agouti heard of it).
+  7  Sat: The kinkajou slept from dawn to dusk (coati heard of it).
+  8  Sun: The coati was caught telling a tall tale (toucan glimpsed it).
+  9* Sun: They promised you the tree (toucan saw it).
+ 10  Sun: They were away all day, alone at the waterfall (iguana glimpsed it).
+ 11  Sun: You repaid their favor with nuts (toucan glimpsed it).
+
+  A  His title, KNOCKED DOWN. B attacks its witness.
+       Sun: They did you a favor by warning of an ocelot (kinkajou glimpsed
+       it).
+  B  Your attack, STANDING. Nothing attacks it.
+       Fri: The kinkajou was caught telling a tall tale (iguana saw it).
+  C  His title, STANDING. Nothing attacks it.
+       Fri: You promised them the tree (toucan heard of it).
+Sloth:   Your B and his C stand. As things are, the tree is theirs.
+Mornings so far: 0 yours, 0 theirs, 0 shared.
+Figs: 13 on the tree, 0 yours, 0 theirs. Each troop needs 48.
+-- You have 3 breaths, and he has 2. Claim, attack, concede, share or rest.
+> undo
+There's nothing to take back.
+Figs: 13 on the tree, 0 yours, 0 theirs. Each troop needs 48.
+-- You have 3 breaths, and he has 2. Claim, attack, concede, share or rest.
+> attack C with 6
+You:     Who believes the toucan? On Saturday the toucan took your bribe of
+         grubs. The agouti heard of it.
+         [D attacks the witness of his C. His C is knocked down.]
+         [The howler takes a sudden interest in a leaf.]
+Sloth:   Your B and your D stand. As things are, you would share.
+Figs: 12 on the tree, 0 yours, 0 theirs. Each troop needs 48.
+-- You have 2 breaths, and he has 2. Claim, attack, concede, share or rest.
+The sloth is already asleep. This was history 19.
+$ tmp/main feud.json
+=== Morning 1, Monday ===
+What your troop has been told (* is a title to the tree):
+  1  Wed: The kinkajou took their bribe of beetles (macaw glimpsed it).
+  2  Thu: The iguana was caught telling a tall tale (kinkajou glimpsed it).
+  3* Thu: You made the first visit to the tree (coati heard of it).
+  4  Fri: The kinkajou was caught telling a tall tale (iguana saw it). [said as
+     B]
+  5* Fri: You did them a favor by warning of army ants (toucan saw it).
+  6  Sat: The toucan took their bribe of grubs (agouti heard of it). [said as
+     D]
+  7  Sat: The kinkajou slept from dawn to dusk (coati heard of it).
+  8  Sun: The coati was caught telling a tall tale (toucan glimpsed it).
+  9* Sun: They promised you the tree (toucan saw it).
+ 10  Sun: They were away all day, alone at the waterfall (iguana glimpsed it).
+ 11  Sun: You repaid their favor with nuts (toucan glimpsed it).
+
+  A  His title, KNOCKED DOWN. B attacks its witness.
+       Sun: They did you a favor by warning of an ocelot (kinkajou glimpsed
+       it).
+  B  Your attack, STANDING. Nothing attacks it.
+       Fri: The kinkajou was caught telling a tall tale (iguana saw it).
+  C  His title, KNOCKED DOWN. D attacks its witness.
+       Fri: You promised them the tree (toucan heard of it).
+  D  Your attack, STANDING. Nothing attacks it.
+       Sat: The toucan took their bribe of grubs (agouti heard of it).
+Sloth:   Your B and your D stand. As things are, you would share.
+Mornings so far: 0 yours, 0 theirs, 0 shared.
+Figs: 12 on the tree, 0 yours, 0 theirs. Each troop needs 48.
+-- You have 2 breaths, and he has 2. Claim, attack, concede, share or rest.
+> undo
+There's nothing to take back.
+Figs: 12 on the tree, 0 yours, 0 theirs. Each troop needs 48.
+-- You have 2 breaths, and he has 2. Claim, attack, concede, share or rest.
 The sloth is already asleep. This was history 19.

@@ -1,3 +1,4 @@
+$ tmp/main --seed 4
 THE FIG TREE DISPUTE
 
 You speak for the capuchins, and the old sloth is judge. To have the tree to
@@ -26,8 +27,10 @@ Howler:  HOO-HOO-HOOO! The tree is ours! On Friday we made the first visit to
          [A is his title to the tree.]
 Sloth:   Only his A stands. As things are, the tree is theirs.
 -- You have 4 breaths, and he has 3. Claim, attack, concede, share or rest.
+> undo
 There's nothing to take back.
 -- You have 4 breaths, and he has 3. Claim, attack, concede, share or rest.
+> attack A with 5
 You:     True or not, it doesn't count. On Friday the tree was bare, and not
          worth a visit. The iguana heard of it.
          [B attacks the relevance of his A. His A is knocked down.]
@@ -37,11 +40,14 @@ Howler:  You thought A was down? Who believes the iguana? On Friday the iguana
          rescued.]
 Sloth:   His A and his C stand. As things are, the tree is theirs.
 -- You have 3 breaths, and he has 2. Claim, attack, concede, share or rest.
+> undo
 The sloth wasn't listening anyway. Your last move is taken back.
 Sloth:   Only his A stands. As things are, the tree is theirs.
 -- You have 4 breaths, and he has 3. Claim, attack, concede, share or rest.
+> undo
 There's nothing to take back.
 -- You have 4 breaths, and he has 3. Claim, attack, concede, share or rest.
+> attack A with 6
 You:     The coati, of all creatures! On Friday the coati slept from dawn to
          dusk. The iguana heard of it.
          [B attacks the witness of his A. His A is knocked down.]

@@ -1,3 +1,4 @@
+$ tmp/main feud.json --season --seed 19
 THE FIG TREE DISPUTE
 
 You speak for the capuchins, and the old sloth is judge. To have the tree to
@@ -31,6 +32,7 @@ Howler:  HOO-HOO-HOOO! The tree is ours! On Sunday we did you a favor by
 Sloth:   Only his A stands. As things are, the tree is theirs.
 Figs: 15 on the tree, 0 yours, 0 theirs. Each troop needs 48.
 -- You have 4 breaths, and he has 3. Claim, attack, concede, share or rest.
+> attack A with 4
 You:     The kinkajou, of all creatures! On Friday the kinkajou was caught
          telling a tall tale. The iguana saw it.
          [B attacks the witness of his A. His A is knocked down.]
@@ -40,6 +42,7 @@ Howler:  Never mind all that. We have another right! On Friday you promised us
 Sloth:   Your B and his C stand. As things are, the tree is theirs.
 Figs: 13 on the tree, 0 yours, 0 theirs. Each troop needs 48.
 -- You have 3 breaths, and he has 2. Claim, attack, concede, share or rest.
+> attack C with 6
 You:     Who believes the toucan? On Saturday the toucan took your bribe of
          grubs. The agouti heard of it.
          [D attacks the witness of his C. His C is knocked down.]
@@ -47,6 +50,7 @@ You:     Who believes the toucan? On Saturday the toucan took your bribe of
 Sloth:   Your B and your D stand. As things are, you would share.
 Figs: 12 on the tree, 0 yours, 0 theirs. Each troop needs 48.
 -- You have 2 breaths, and he has 2. Claim, attack, concede, share or rest.
+> claim 9
 You:     The figs are ours. On Sunday you promised us the tree. The toucan saw
          it.
          [E is your title to the tree.]
@@ -54,6 +58,7 @@ You:     The figs are ours. On Sunday you promised us the tree. The toucan saw
 Sloth:   Your B, your D and your E stand. As things are, the tree is yours.
 Figs: 11 on the tree, 0 yours, 0 theirs. Each troop needs 48.
 -- You have 1 breath, and he has 2. Claim, attack, concede, share or rest.
+> rest
 Howler:  Oh, have A, then. I never liked it.
          [He may never rely on it again.]
 
@@ -74,6 +79,7 @@ Mornings so far: 1 yours, 0 theirs, 0 shared.
 Monday: 16 figs. You 11, they 0, bats 5, sloth 0.
 Figs: 0 on the tree, 11 yours, 0 theirs. Each troop needs 48.
 -- Type next for another dawn, or quit.
+> next
 === Morning 2, Tuesday ===
 Rain drips from leaf to leaf. The sloth opens one eye.
 
@@ -99,6 +105,7 @@ Howler:  Go home, little monkeys! On Sunday we made the first visit to the
 Sloth:   Only his A stands. As things are, the tree is theirs.
 Figs: 19 on the tree, 11 yours, 0 theirs. Each troop needs 48.
 -- You have 4 breaths, and he has 3. Claim, attack, concede, share or rest.
+> share 5
 You:     We'll take 5 of the 19 figs, and leave you 14.
 Howler:  Done!
 
@@ -112,6 +119,7 @@ Mornings so far: 1 yours, 0 theirs, 1 shared.
 Tuesday: 20 figs. You 5, they 14, bats 1, sloth 0.
 Figs: 0 on the tree, 16 yours, 14 theirs. Each troop needs 48.
 -- Type next for another dawn, or quit.
+> next
 === Morning 3, Wednesday ===
 The figs have ripened overnight, and everybody knows it.
 
@@ -138,6 +146,7 @@ Howler:  Paws OFF our figs! On Sunday we made the first visit to the tree. The
 Sloth:   Only his A stands. As things are, the tree is theirs.
 Figs: 23 on the tree, 16 yours, 14 theirs. Each troop needs 48.
 -- You have 4 breaths, and he has 3. Claim, attack, concede, share or rest.
+> rest
 
 The sloth unhooks one arm, and sums up.
   A  His title, STANDING. Nothing attacks it.
@@ -150,6 +159,7 @@ Mornings so far: 1 yours, 1 theirs, 1 shared.
 Wednesday: 24 figs. You 0, they 23, bats 1, sloth 0.
 Figs: 0 on the tree, 16 yours, 37 theirs. Each troop needs 48.
 -- Type next for another dawn, or quit.
+> next
 === Morning 4, Thursday ===
 A red sun climbs the ridge. The branches across the gap are already shaking.
 
@@ -175,6 +185,7 @@ Howler:  HOO-HOO-HOOO! The tree is ours! On Wednesday we made the first visit
 Sloth:   Only his A stands. As things are, the tree is theirs.
 Figs: 31 on the tree, 16 yours, 37 theirs. Each troop needs 48.
 -- You have 4 breaths, and he has 3. Claim, attack, concede, share or rest.
+> share 8
 You:     We'll take 8 of the 31 figs, and leave you 23.
 Howler:  Done!
 
@@ -188,6 +199,7 @@ Mornings so far: 1 yours, 1 theirs, 2 shared.
 Thursday: 32 figs. You 8, they 23, bats 1, sloth 0.
 Figs: 0 on the tree, 24 yours, 60 theirs. Each troop needs 48.
 -- Type next for another dawn, or quit.
+> next
 === Morning 5, Friday ===
 The frogs fall quiet. The sloth has moved nearly a yard since yesterday.
 
@@ -210,6 +222,7 @@ Howler:  Go home, little monkeys! On Wednesday we made the first visit to the
 Sloth:   Only his A stands. As things are, the tree is theirs.
 Figs: 27 on the tree, 24 yours, 60 theirs. Each troop needs 48.
 -- You have 4 breaths, and he has 3. Claim, attack, concede, share or rest.
+> share 7
 You:     We'll take 7 of the 27 figs, and leave you 20.
 Howler:  Done!
 
@@ -223,6 +236,7 @@ Mornings so far: 1 yours, 1 theirs, 3 shared.
 Friday: 28 figs. You 7, they 20, bats 1, sloth 0.
 Figs: 0 on the tree, 31 yours, 80 theirs. Each troop needs 48.
 -- Type next for another dawn, or quit.
+> next
 === Morning 6, Saturday ===
 Mist lifts off the canopy. Something very loud clears its throat.
 
@@ -246,6 +260,7 @@ Howler:  Paws OFF our figs! On Wednesday we made the first visit to the tree.
 Sloth:   Only his A stands. As things are, the tree is theirs.
 Figs: 23 on the tree, 31 yours, 80 theirs. Each troop needs 48.
 -- You have 4 breaths, and he has 3. Claim, attack, concede, share or rest.
+> share 6
 You:     We'll take 6 of the 23 figs, and leave you 17.
 Howler:  Done!
 
@@ -259,6 +274,7 @@ Mornings so far: 1 yours, 1 theirs, 4 shared.
 Saturday: 24 figs. You 6, they 17, bats 1, sloth 0.
 Figs: 0 on the tree, 37 yours, 97 theirs. Each troop needs 48.
 -- Type next for another dawn, or quit.
+> next
 === Morning 7, Sunday ===
 Rain drips from leaf to leaf. The sloth opens one eye.
 
@@ -284,6 +300,7 @@ Howler:  HOO-HOO-HOOO! The tree is ours! On Wednesday we made the first visit
 Sloth:   Only his A stands. As things are, the tree is theirs.
 Figs: 15 on the tree, 37 yours, 97 theirs. Each troop needs 48.
 -- You have 4 breaths, and he has 3. Claim, attack, concede, share or rest.
+> share 4
 You:     We'll take 4 of the 15 figs, and leave you 11.
 Howler:  Done!
 
@@ -297,7 +314,51 @@ Mornings so far: 1 yours, 1 theirs, 5 shared.
 Sunday: 16 figs. You 4, they 11, bats 1, sloth 0.
 Figs: 0 on the tree, 41 yours, 108 theirs. Each troop needs 48.
 -- The season is over. Only their troop will last the dry months. Type quit.
+> next
 There are no more mornings.
+Figs: 0 on the tree, 41 yours, 108 theirs. Each troop needs 48.
+-- The season is over. Only their troop will last the dry months. Type quit.
+The sloth is already asleep. This was history 19.
+$ tmp/main feud.json
+=== Morning 7, Sunday ===
+What your troop has been told (* is a title to the tree):
+  1* Mon: They promised you the tree (coati glimpsed it).
+  2  Tue: The coati slept from dawn to dusk (iguana saw it).
+  3  Tue: The coati gave your bribe back (agouti saw it).
+  4  Tue: You weren't away, but near the tree (kinkajou saw it).
+  5  Tue: The agouti took their bribe of mangoes (iguana glimpsed it).
+  6  Tue: The kinkajou took their bribe of mangoes (coati saw it).
+  7* Tue: You did them a favor by warning of a boa (macaw glimpsed it).
+  8  Wed: The tree was bare, and not worth a visit (coati saw it).
+  9  Wed: The toucan never slept a wink (iguana glimpsed it).
+ 10* Wed: You made the first visit to the tree (coati glimpsed it).
+ 11  Wed: The agouti gave your bribe back (toucan glimpsed it).
+ 12  Thu: You were away all day, alone at the waterfall (agouti saw it).
+ 13  Thu: The iguana slept from dawn to dusk (macaw glimpsed it).
+ 14  Thu: They let you off your promise (macaw glimpsed it).
+
+  A  His title, STANDING. Nothing attacks it.
+       Wed: They made the first visit to the tree (kinkajou saw it).
+Sloth:   Agreed? Then I needn't think. Both troops eat today.
+Mornings so far: 1 yours, 1 theirs, 5 shared.
+Figs: 0 on the tree, 41 yours, 108 theirs. Each troop needs 48.
+-- The season is over. Only their troop will last the dry months. Type quit.
+> next
+There are no more mornings.
+Figs: 0 on the tree, 41 yours, 108 theirs. Each troop needs 48.
+-- The season is over. Only their troop will last the dry months. Type quit.
+> rest
+The sloth has ruled on this morning.
+Figs: 0 on the tree, 41 yours, 108 theirs. Each troop needs 48.
+-- The season is over. Only their troop will last the dry months. Type quit.
+> figs
+Monday: 16 figs. You 11, they 0, bats 5, sloth 0.
+Tuesday: 20 figs. You 5, they 14, bats 1, sloth 0.
+Wednesday: 24 figs. You 0, they 23, bats 1, sloth 0.
+Thursday: 32 figs. You 8, they 23, bats 1, sloth 0.
+Friday: 28 figs. You 7, they 20, bats 1, sloth 0.
+Saturday: 24 figs. You 6, they 17, bats 1, sloth 0.
+Sunday: 16 figs. You 4, they 11, bats 1, sloth 0.
 Figs: 0 on the tree, 41 yours, 108 theirs. Each troop needs 48.
 -- The season is over. Only their troop will last the dry months. Type quit.
 The sloth is already asleep. This was history 19.
