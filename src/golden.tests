@@ -112,3 +112,36 @@ test "the player's concession is counted in days in an endless game, even after 
     with scenarios {
   with_game(() => replay(golden("concession_fortnight.txt")))
 }
+
+test "an endless game explains its commands, and how to write those that are mistyped"
+    with scenarios {
+  with_game(() => replay(golden("endless_help.txt")))
+}
+
+test "a season's help goes on to the figs" with scenarios {
+  with_game(() => replay(golden("season_help.txt")))
+}
+
+test "each claim or concession that's refused is told why" with scenarios {
+  with_game(() => replay(golden("refusals.txt")))
+}
+
+test "a circle is hinted at, summed up and ruled on" with scenarios {
+  with_game(() => replay(golden("circle.txt")))
+}
+
+test "he remembers how a claim fared on an earlier morning" with scenarios {
+  with_game(() => replay(golden("his_memory.txt")))
+}
+
+test "he concedes for breath, and that move can't be taken back" with scenarios {
+  with_game(() => replay(golden("concession_for_breath.txt")))
+}
+
+test "a concession bars its sequel, and its file is refused under another seed" with scenarios {
+  with_game(() => {
+    replay(golden("conceded_sequel.txt"))
+    refused = run_command("feud.json --seed 59", input: "rest\n")
+    expect refused.exit_code == 2 and refused.stdout == "" and refused.stderr.contains("58")
+  })
+}
