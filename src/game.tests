@@ -1,6 +1,7 @@
 import random
-import ./listener { Listener, any_action, open_moves }
+import ./listener { Listener }
 import ./plain
+import ./player { any_action, open_moves }
 import ./samples { ours, theirs }
 
 // Plays a game at random, with a listener who checks each move.

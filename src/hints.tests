@@ -1,7 +1,7 @@
 import random
 import ./debate { Letter }
 import ./game { Action }
-import ./listener
+import ./player
 import ./samples { ours, theirs }
 
 test "a hint names each answer and its risks, and leaves out what's used" {
@@ -46,7 +46,7 @@ fn moves_in(hint: Str, court: Debate) -> Set<Action> {
 test "a hint offers just what the game would accept, given the breath" (seed: Int) {
   var current = game.start(seed).0, rng = random.new(seed)
   for _ in 0..60 {
-    _ = current.play(listener.any_action(current, edit rng)) catch _ { continue }
+    _ = current.play(player.any_action(current, edit rng)) catch _ { continue }
     court = current.court
     reports = current.reports_of(:capuchins)
     var targets: List<Letter?> = [none], wanted = Set<Action>()

@@ -4,6 +4,7 @@ import json
 import random
 import ./game { Action, Game, Happening }
 import ./listener { Listener }
+import ./player
 import ./session
 import ./sitting { Sitting }
 
@@ -82,7 +83,7 @@ type Style = careless | quarrelsome | shrewd
 
 // Concedes to keep claiming, which can strip the tree bare.
 fn quarrelsome_action(current: Game, edit rng: random.Rng) -> Action? {
-  if rng.choice(listener.open_moves(current)) is some(move) { return move }
+  if rng.choice(player.open_moves(current)) is some(move) { return move }
   own = current.court.claims.filter(made => made.report.troop == :capuchins)
   if current.court.ruling is not none or rng.below(8) == 0 { return none }
   :concede((try rng.choice(own)).letter)
@@ -91,7 +92,7 @@ fn quarrelsome_action(current: Game, edit rng: random.Rng) -> Action? {
 // Tries each claim in secret, and makes the one that leaves the best verdict, until it's winning.
 fn shrewd_action(current: Game) -> Action? {
   if current.court.verdict() == :won(:capuchins) { return none }
-  listener.open_moves(current).max_by(move => {
+  player.open_moves(current).max_by(move => {
     var trial = copy current
     _ = trial.play(move) catch _ { panic("the move is open") }
     (trial.court.verdict() == :won(:capuchins), trial.court.verdict() == :sharing)
@@ -105,7 +106,7 @@ fn next_action(current: Game, style: Style, edit rng: random.Rng) -> Action {
     :shrewd => shrewd_action(current)
   }
 
-  planned else listener.any_action(current, edit rng)
+  planned else player.any_action(current, edit rng)
 }
 
 // Returns the ledger once Sunday's figs have been divided.

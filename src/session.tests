@@ -1,5 +1,5 @@
 import random
-import ./listener
+import ./player
 
 fn begin(seed: Int, is_season: Bool = false) -> Sitting { Sitting(game.start(seed, is_season).0) }
 
@@ -180,7 +180,7 @@ fn day_meant(entry: Str, today: Int) -> Int {
 fn read_concessions(seed: Int, is_season: Bool, actions: Int) -> Text {
   var current = begin(seed, is_season), rng = random.new(seed), text = ""
   for _ in 0..actions {
-    _ = current.play(listener.any_action(current.game, edit rng)) catch _ { [] }
+    _ = current.play(player.any_action(current.game, edit rng)) catch _ { [] }
     text = reply(edit current, "concessions").words().list().join(" ")
     court = current.game.court
     entries = text.split_text("Morning ").list()

@@ -1,5 +1,5 @@
 import random
-import ./listener { any_action }
+import ./player { any_action }
 
 fn after(seed: Int, actions: [Action], is_season: Bool = false) -> Sitting {
   var sitting = Sitting(game.start(seed, is_season).0)

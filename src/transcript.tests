@@ -6,6 +6,7 @@ import ./game { Action, Game, Happening }
 import ./history { Report, Troop }
 import ./listener { Listener }
 import ./plain
+import ./player
 import ./prose { capitalized, letter_name, listed, weekday }
 import ./session
 import ./sitting { Sitting }
@@ -298,7 +299,7 @@ fn read_game(seed: Int, actions: Int) -> Text {
   var sitting = Sitting(started)
   for happening in opening { heard.hear(happening) }
   for _ in 0..actions {
-    action = listener.any_action(sitting.game, edit rng)
+    action = player.any_action(sitting.game, edit rng)
     var twin = copy sitting.game
     happenings = twin.play(action) catch _ { [] }
     reply = session.respond(edit sitting, typed(action)) else panic("it isn't quit")
