@@ -2,10 +2,10 @@
 // none of the game's counting, and checks the lines about figs that the player reads.
 import json
 import random
+import ./driver { begin, opening, reply }
 import ./game { Action, Game, Happening }
 import ./listener { Listener }
 import ./player
-import ./session
 import ./sitting { Sitting }
 
 const week: List<(Text, Int)> = [
@@ -71,9 +71,8 @@ fn Ledger.ending(self) -> Text {
 }
 
 // Expects `figs` to list all seven crops, and the prompt after it to agree with the ledger.
-fn Ledger.check(self, current: Game) {
-  var looking = Sitting(current)
-  shown = (session.respond(edit looking, "figs") else panic("it isn't quit")).lines()
+fn Ledger.check(self, edit sitting: Sitting) {
+  shown = reply(edit sitting, "figs").lines()
   to_come = week[@lines.size..].map(((day, crop)) => "{day}: {crop} figs.")
   expect shown[..8].join("\n") == (@lines + to_come + [@score()]).join("\n")
   expect (shown[8] == @ending()) == (@lines.size == 7)
@@ -112,25 +111,25 @@ fn next_action(current: Game, style: Style, edit rng: random.Rng) -> Action {
 // Returns the ledger once Sunday's figs have been divided.
 fn play_season(seed: Int, style: Style) -> Ledger {
   var rng = random.new(seed), heard = Listener {}, ledger = Ledger {}
-  (started, opening) = game.start(seed, is_season: true)
-  var current = started
-  heard.follow(opening, current.reports_of(:howlers))
-  for happening in opening { ledger.hear(happening) }
+  var sitting = begin(seed, is_season: true)
+  first_dawn = opening(seed, is_season: true)
+  heard.follow(first_dawn, sitting.game.reports_of(:howlers))
+  for happening in first_dawn { ledger.hear(happening) }
   while ledger.lines.size < 7 {
-    action = next_action(current, style, edit rng)
-    happenings = current.play(action) catch _ {
+    action = next_action(sitting.game, style, edit rng)
+    happenings = sitting.play(action) catch _ {
       expect not (action is :ask_for_figs(asked) and 1 <= asked < ledger.on_tree)
       continue
     }
 
     // The listener checks his price, and his answer to each offer.
-    heard.follow(happenings, current.reports_of(:howlers))
+    heard.follow(happenings, sitting.game.reports_of(:howlers))
     for happening in happenings { ledger.hear(happening) }
-    ledger.check(current)
-    expect current.is_sound()
+    ledger.check(edit sitting)
+    expect sitting.game.is_sound()
   }
 
-  expect json.decode_saved<Game>(json.encode(current)) == current
+  expect json.decode_saved<Game>(json.encode(sitting.game)) == sitting.game
   ledger
 }
 

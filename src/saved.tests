@@ -1,51 +1,47 @@
 import random
-import ./session
+import ./driver { begin, enter, reply }
 import ./sitting { Sitting }
 
 fn load(contents: [u8]) -> Game? {
   SaveFile { path: "game", seen: Snapshot { bytes: copy contents } }.load()
 }
 
-fn enter(edit current: Game, lines: [Str]) {
-  var sitting = Sitting(current)
-  for line in lines { _ = session.respond(edit sitting, line) }
-  current = sitting.game
-}
-
-fn play_on(edit current: Game) {
-  enter(edit current, [
+fn play_on(edit sitting: Sitting) {
+  enter(edit sitting, [
     "a 1", "2", "hint", "b 3", "concede b", "4", "c 5", "rest", "sloth", "rest", "next",
   ])
 }
 
 test "a saved game with one digit changed is refused, or can be played on" (seed: u8, choice: Int) {
-  var current = game.start(seed, is_season: each(false, true)).0, rng = random.new(choice)
-  for _ in 0..2 { play_on(edit current) }
-  var contents = json.encode(current).into_bytes()
-  expect load(contents) == current
+  var sitting = begin(seed, is_season: each(false, true)), rng = random.new(choice)
+  for _ in 0..2 { play_on(edit sitting) }
+  var contents = json.encode(sitting.game).into_bytes()
+  expect load(contents) == sitting.game
 
   digits = List.filled_by(contents.size, at => at).filter(at => contents[at].is_digit())
   contents[rng.choice(digits) else panic("a game has numbers")] = u8('0' + rng.below(10))
-  var damaged = (load(contents) catch _ { return }) else panic("the file isn't missing")
+  loaded = (load(contents) catch _ { return }) else panic("the file isn't missing")
+  var damaged = Sitting(loaded)
   for _ in 0..3 { play_on(edit damaged) }
-  expect damaged.is_sound()
+  expect damaged.game.is_sound()
 }
 
 test "a saved claim that relies on a concession is refused" {
-  var current = game.start(4).0
-  enter(edit current, ["7"])
-  saved = json.encode(current)
-  enter(edit current, ["concede b"])
-  concessions = json.encode(json.parse(json.encode(current)).at("court").at("concessions").tree())
+  var sitting = begin(4)
+  enter(edit sitting, ["7"])
+  saved = json.encode(sitting.game)
+  enter(edit sitting, ["concede b"])
+  concessions =
+    json.encode(json.parse(json.encode(sitting.game)).at("court").at("concessions").tree())
   forged = saved.replace(`"concessions":[]`, `"concessions":` + concessions)
   expect load(forged) fails NotAGame { .. }
 }
 
 // Returns the file for a morning on which he has claimed A, and the player has conceded B.
 fn saved_morning() -> Text {
-  var current = game.start(4).0
-  enter(edit current, ["7", "concede b"])
-  json.encode(current)
+  var sitting = begin(4)
+  enter(edit sitting, ["7", "concede b"])
+  json.encode(sitting.game)
 }
 
 test "a saved concession is dated, however long ago its event was" {
@@ -53,7 +49,7 @@ test "a saved concession is dated, however long ago its event was" {
   after_day = rest?.cut(',').1 else panic("the first day in the file is the concession's")
   var sitting =
     Sitting(load("{lead}\"day\":{Int.min_value()},{after_day}") else panic("it's there"))
-  expect session.respond(edit sitting, "concessions")?.contains(" 9223372036854775809 days") == true
+  expect reply(edit sitting, "concessions").contains(" 9223372036854775809 days")
 }
 
 test "a saved game that no play could have led to is refused" {
@@ -76,9 +72,9 @@ test "a saved game that no play could have led to is refused" {
 
 // Returns the file for a season in which he has won Monday, and then Tuesday.
 fn saved_season() -> Text {
-  var current = game.start(4, is_season: true).0
-  enter(edit current, ["rest", "next", "rest"])
-  json.encode(current)
+  var sitting = begin(4, is_season: true)
+  enter(edit sitting, ["rest", "next", "rest"])
+  json.encode(sitting.game)
 }
 
 const monday = `{"capuchins":0,"howlers":15,"bats":1,"sloth":0}`
@@ -107,11 +103,11 @@ test "a saved season whose figs or mornings don't add up is refused" {
 }
 
 test "a saved season has no eighth morning" {
-  var current = game.start(4, is_season: true).0
-  for _ in 0..7 { enter(edit current, ["rest", "next"]) }
+  var sitting = begin(4, is_season: true)
+  for _ in 0..7 { enter(edit sitting, ["rest", "next"]) }
 
-  saved = json.encode(current)
-  expect load(saved) == current
+  saved = json.encode(sitting.game)
+  expect load(saved) == sitting.game
   forged = saved
     .replace(`"ruling":{"won":"howlers"},`, "")
     .replace(`"earlier":[`, `"earlier":[{"won":"howlers"},`)
@@ -121,14 +117,14 @@ test "a saved season has no eighth morning" {
 test "an endless game's file has no season, like those from before there were any" {
   saved = saved_morning()
   expect not saved.contains("season")
-  expect load(saved) is some(current) and current.season is none
+  expect load(saved) is some(loaded) and loaded.season is none
 }
 
 test "a saved division is only uneven if the troops could have agreed on it" {
-  var current = game.start(4, is_season: true).0
-  enter(edit current, each(["share 4", ""], ["share 4", "next"]))
-  saved = json.encode(current)
-  expect load(saved) == current
+  var sitting = begin(4, is_season: true)
+  enter(edit sitting, each(["share 4", ""], ["share 4", "next"]))
+  saved = json.encode(sitting.game)
+  expect load(saved) == sitting.game
   honest = `{"capuchins":4,"howlers":11,"bats":1,"sloth":0}`
   forged = each(monday, `{"capuchins":4,"howlers":10,"bats":1,"sloth":1}`)
   expect saved.contains(honest)

@@ -1,11 +1,6 @@
 import random
+import ./driver { begin, enter, reply }
 import ./player
-
-fn begin(seed: Int, is_season: Bool = false) -> Sitting { Sitting(game.start(seed, is_season).0) }
-
-fn reply(edit current: Sitting, line: Str) -> Text {
-  respond(edit current, line) else panic("it isn't quit")
-}
 
 fn any_line(edit rng: random.Rng) -> Text {
   letter = letter_name(rng.below(7))
@@ -21,32 +16,32 @@ fn any_line(edit rng: random.Rng) -> Text {
 }
 
 test "every reply is whole lines that fit a terminal, and ends with a prompt" (seed: Int) {
-  var current = begin(seed, is_season: each(false, true)), rng = random.new(seed)
+  var sitting = begin(seed, is_season: each(false, true)), rng = random.new(seed)
   for _ in 0..150 {
-    text = reply(edit current, any_line(edit rng))
+    text = reply(edit sitting, any_line(edit rng))
     expect text.ends_with("\n") and text.lines().all(line => line.size <= 80)
     expect text.lines().last()?.starts_with("-- ") == true
   }
 }
 
 test "a title that was conceded is refused the next morning" {
-  var current = begin(1)
-  reports = current.game.reports_of(:capuchins)
+  var sitting = begin(1)
+  reports = sitting.game.reports_of(:capuchins)
   at = reports.find_last_where(report => report.is_title()) else panic("there are titles")
-  expect reply(edit current, "concessions").starts_with("Nobody has conceded anything yet.")
-  _ = reply(edit current, "claim {at + 1}")
-  expect reply(edit current, "concede b").contains("You may never rely on it again.")
-  while current.game.court.ruling is none { _ = reply(edit current, "rest") }
-  _ = reply(edit current, "next")
+  expect reply(edit sitting, "concessions").starts_with("Nobody has conceded anything yet.")
+  _ = reply(edit sitting, "claim {at + 1}")
+  expect reply(edit sitting, "concede b").contains("You may never rely on it again.")
+  while sitting.game.court.ruling is none { _ = reply(edit sitting, "rest") }
+  _ = reply(edit sitting, "next")
 
-  now_at = current.game.reports_of(:capuchins).find(reports[at]) else panic("it hasn't faded yet")
-  expect reply(edit current, "claim {now_at + 1}").contains("You conceded that on Monday")
-  expect reply(edit current, "concessions").starts_with("Morning 1: you gave up saying that on")
+  now_at = sitting.game.reports_of(:capuchins).find(reports[at]) else panic("it hasn't faded yet")
+  expect reply(edit sitting, "claim {now_at + 1}").contains("You conceded that on Monday")
+  expect reply(edit sitting, "concessions").starts_with("Morning 1: you gave up saying that on")
 }
 
 test "a hint numbers the player's own reports, and shows nothing of the howler's" {
-  var current = begin(4)
-  expect reply(edit current, "hint").lines() == [
+  var sitting = begin(4)
+  expect reply(edit sitting, "hint").lines() == [
     "4 attacks the witness of A.",
     "5 attacks the relevance of A.",
     "6 attacks the witness of A.",
@@ -56,22 +51,22 @@ test "a hint numbers the player's own reports, and shows nothing of the howler's
 }
 
 test "a blank line only repeats the prompt" {
-  var current = begin(4)
-  expect reply(edit current, each("", "  ")) == prompt(current.game)
+  var sitting = begin(4)
+  expect reply(edit sitting, each("", "  ")) == prompt(sitting.game)
 }
 
 test "the sequel to a conceded favor is marked, and refused at once" {
-  var current = begin(58)
-  for line in ["claim 4", "concede b"] { _ = reply(edit current, line) }
-  expect reply(edit current, "attack c with 6").starts_with("The howler hoots. That rests on")
-  expect reply(edit current, "list").contains("[rests on what you CONCEDED on Monday]")
-  expect not reply(edit current, "hint").contains("6 attacks")
+  var sitting = begin(58)
+  enter(edit sitting, ["claim 4", "concede b"])
+  expect reply(edit sitting, "attack c with 6").starts_with("The howler hoots. That rests on")
+  expect reply(edit sitting, "list").contains("[rests on what you CONCEDED on Monday]")
+  expect not reply(edit sitting, "hint").contains("6 attacks")
 }
 
 test "after the ruling, a hint offers no moves" {
-  var current = begin(4)
-  _ = reply(edit current, "rest")
-  expect reply(edit current, "hint").lines()
+  var sitting = begin(4)
+  _ = reply(edit sitting, "rest")
+  expect reply(edit sitting, "hint").lines()
     == ["The sloth has ruled on this morning.", "-- Type next for another dawn, or quit."]
 }
 
@@ -94,73 +89,71 @@ test "each command in the help is understood as what it says" {
 }
 
 test "after Sunday, the prompt says who will last, and the player can only look" {
-  var current = begin(4, is_season: true)
-  for _ in 0..7 {
-    for line in ["rest", "next"] { _ = reply(edit current, line) }
-  }
+  var sitting = begin(4, is_season: true)
+  for _ in 0..7 { enter(edit sitting, ["rest", "next"]) }
 
   ending = """
     Figs: 0 on the tree, 0 yours, 153 theirs. Each troop needs 48.
     -- The season is over. Only their troop will last the dry months. Type quit.
 
     """
-  expect reply(edit current, "next") == "There are no more mornings.\n" + ending
+  expect reply(edit sitting, "next") == "There are no more mornings.\n" + ending
   for move in ["1", "concede a", "rest", "share", "undo"] {
-    expect reply(edit current, move) == "The sloth has ruled on this morning.\n" + ending
+    expect reply(edit sitting, move) == "The sloth has ruled on this morning.\n" + ending
   }
 
   for look in ["", "list", "hint", "sloth", "concessions", "figs", "help"] {
-    expect reply(edit current, look).ends_with(ending)
+    expect reply(edit sitting, look).ends_with(ending)
   }
 }
 
 test "an offer that would leave a troop no fig is refused, however far out it is" {
-  var current = begin(4, is_season: true)
+  var sitting = begin(4, is_season: true)
   line = "share {each("0", "15", "-1", "99999999999999999999", "-99999999999999999999")}"
-  expect reply(edit current, line).starts_with("Ask for at least one fig, and leave him at least")
-  _ = reply(edit current, "rest")
-  expect reply(edit current, line).starts_with("The sloth has ruled on this morning.")
+  expect reply(edit sitting, line).starts_with("Ask for at least one fig, and leave him at least")
+  _ = reply(edit sitting, "rest")
+  expect reply(edit sitting, line).starts_with("The sloth has ruled on this morning.")
 }
 
 test "the help mentions --season, and in a season explains its commands" {
-  var endless = begin(4), current = begin(4, is_season: true)
+  var endless = begin(4), sitting = begin(4, is_season: true)
   expect reply(edit endless, "help") == help + endless_help + prompt(endless.game)
   expect endless_help.contains("--season")
-  expect reply(edit current, "help") == help + season_help + prompt(current.game)
+  expect reply(edit sitting, "help") == help + season_help + prompt(sitting.game)
   entries = season_help.lines().filter(line => line.contains("   ") and not line.starts_with(" "))
   expect entries.map(line => command.parse(line.cut_text("   ").0, is_season: true))
     == [:act(:ask_for_figs(5)), :figs]
 }
 
 test "a move can be made and taken back any number of times" {
-  var current = begin(4, is_season: each(false, true))
-  dawn = copy current
-  answer = reply(edit current, "attack A with 5")
+  var sitting = begin(4, is_season: each(false, true))
+  dawn = copy sitting
+  answer = reply(edit sitting, "attack A with 5")
   for _ in 0..100 {
-    expect reply(edit current, "undo").starts_with("The sloth wasn't listening anyway.")
-    expect current == dawn
-    expect reply(edit current, "attack A with 5") == answer
+    expect reply(edit sitting, "undo").starts_with("The sloth wasn't listening anyway.")
+    expect sitting == dawn
+    expect reply(edit sitting, "attack A with 5") == answer
   }
 }
 
 test "undo gives no concession back, and says why" {
-  var current = begin(4)
-  for line in ["claim 7", "concede b"] { _ = reply(edit current, line) }
+  var sitting = begin(4)
+  enter(edit sitting, ["claim 7", "concede b"])
   refusal = "That move brought a concession, and a concession can't be taken back.\n"
   for _ in 0..2 {
-    expect reply(edit current, "undo") == refusal + prompt(current.game)
+    expect reply(edit sitting, "undo") == refusal + prompt(sitting.game)
   }
 
-  expect reply(edit current, "claim 7").contains("You conceded that on Monday")
+  expect reply(edit sitting, "claim 7").contains("You conceded that on Monday")
 }
 
 test "nor does it give the howler back what he conceded for breath" {
-  var current = begin(2)
-  for line in ["a 8", "c 6", "c 9"] { _ = reply(edit current, line) }
-  expect reply(edit current, "g 4").contains("He may never rely on it again.")
-  conceded = copy current
-  expect reply(edit current, "undo").starts_with("That move brought a concession")
-  expect current == conceded
+  var sitting = begin(2)
+  enter(edit sitting, ["a 8", "c 6", "c 9"])
+  expect reply(edit sitting, "g 4").contains("He may never rely on it again.")
+  conceded = copy sitting
+  expect reply(edit sitting, "undo").starts_with("That move brought a concession")
+  expect sitting == conceded
 }
 
 // Returns the most recent day that a player could take an entry of `concessions` to mean.
@@ -178,11 +171,11 @@ fn day_meant(entry: Str, today: Int) -> Int {
 
 // Reads the concessions after every move of a random game, and returns the last reading.
 fn read_concessions(seed: Int, is_season: Bool, actions: Int) -> Text {
-  var current = begin(seed, is_season), rng = random.new(seed), text = ""
+  var sitting = begin(seed, is_season: is_season), rng = random.new(seed), text = ""
   for _ in 0..actions {
-    _ = current.play(player.any_action(current.game, edit rng)) catch _ { [] }
-    text = reply(edit current, "concessions").words().list().join(" ")
-    court = current.game.court
+    _ = sitting.play(player.any_action(sitting.game, edit rng)) catch _ { [] }
+    text = reply(edit sitting, "concessions").words().list().join(" ")
+    court = sitting.game.court
     entries = text.split_text("Morning ").list()
     expect entries[1..].map(entry => day_meant(entry, court.morning()))
       == court.concessions.map(concession => concession.event.day)

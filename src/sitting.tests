@@ -1,35 +1,30 @@
 import random
+import ./driver { begin }
 import ./player { any_action }
 
-fn after(seed: Int, actions: [Action], is_season: Bool = false) -> Sitting {
-  var sitting = Sitting(game.start(seed, is_season).0)
-  for action in actions { _ = sitting.play(action) }
-  sitting
-}
-
 test "only the last move is taken back, and only once" {
-  var sitting = after(19, [:tell(4, 0), :tell(6, 2)], is_season: each(false, true))
+  var sitting = begin(19, [:tell(4, 0), :tell(6, 2)], is_season: each(false, true))
   sitting.undo()
-  expect sitting.game == after(19, [:tell(4, 0)], sitting.game.season is not none).game
+  expect sitting.game == begin(19, [:tell(4, 0)], sitting.game.season is not none).game
   expect sitting.undo() fails UndoRefusal.no_move
 }
 
 test "undo reaches past a refusal, and offers that he turns down" {
-  var sitting = after(4, [:tell(6, 0), :offer_truce, :ask_for_figs(12)], is_season: true)
+  var sitting = begin(4, [:tell(6, 0), :offer_truce, :ask_for_figs(12)], is_season: true)
   expect sitting.play(:next_morning) fails game.Mistake.morning_not_over
   sitting.undo()
-  expect sitting == after(4, [], is_season: true)
+  expect sitting == begin(4, is_season: true)
 }
 
 test "a morning that has ended stays ended, and the next has nothing to take back" {
-  var sitting = after(4, [each(Action.rest, :ask_for_figs(4))], is_season: true)
+  var sitting = begin(4, [each(Action.rest, :ask_for_figs(4))], is_season: true)
   expect sitting.undo() fails Refusal.morning_over
   _ = sitting.play(:next_morning)
   expect sitting.undo() fails UndoRefusal.no_move
 }
 
 test "a concession isn't taken back, though the move after it is" {
-  var sitting = after(4, [:tell(7, none), :concede(1)])
+  var sitting = begin(4, [:tell(7, none), :concede(1)])
   conceded = copy sitting.game
   expect sitting.undo() fails UndoRefusal.concession_made
   _ = sitting.play(:tell(1, none))
@@ -53,7 +48,7 @@ fn expected_outcome(last_move: [Happening]) -> Text {
 // Plays and takes back at random, beside a second game that's only given the moves that are kept.
 // Returns what became of each `undo`.
 fn play_with_undos(seed: Int, is_season: Bool, steps: Int) -> List<Text> {
-  var sitting = after(seed, [], is_season), kept = copy sitting.game, rng = random.new(seed)
+  var sitting = begin(seed, is_season: is_season), kept = copy sitting.game, rng = random.new(seed)
   var pending: Action? = none, last_move = List<Happening>(), outcomes = List<Text>()
   for _ in 0..steps {
     if rng.below(4) > 0 {

@@ -2,6 +2,7 @@
 // Only the scenery and the rhetoric go unchecked.
 import random
 import ./debate { Claim, Fate, Verdict }
+import ./driver { begin, opening, reply }
 import ./game { Action, Game, Happening }
 import ./history { Report, Troop }
 import ./listener { Listener }
@@ -9,7 +10,6 @@ import ./plain
 import ./player
 import ./prose { capitalized, letter_name, listed, weekday }
 import ./session
-import ./sitting { Sitting }
 
 // Expects the text to have each of these passages in turn, however its lines are broken, and to end
 // with the last.
@@ -295,14 +295,13 @@ fn typed(action: Action) -> Text {
 // Returns all that the player read.
 fn read_game(seed: Int, actions: Int) -> Text {
   var rng = random.new(seed), heard = Listener {}, transcript = ""
-  (started, opening) = game.start(seed)
-  var sitting = Sitting(started)
-  for happening in opening { heard.hear(happening) }
+  var sitting = begin(seed)
+  for happening in opening(seed) { heard.hear(happening) }
   for _ in 0..actions {
     action = player.any_action(sitting.game, edit rng)
     var twin = copy sitting.game
     happenings = twin.play(action) catch _ { [] }
-    reply = session.respond(edit sitting, typed(action)) else panic("it isn't quit")
+    printed = reply(edit sitting, typed(action))
     current = copy sitting.game
     expect current == twin
 
@@ -313,13 +312,13 @@ fn read_game(seed: Int, actions: Int) -> Text {
 
     is_over = current.court.ruling is not none
     if not is_over and not happenings.is_empty() { passages.push(brief(heard)) }
-    expect_passages(reply, passages + [prompt(heard, current)])
-    transcript.add(reply)
+    expect_passages(printed, passages + [prompt(heard, current)])
+    transcript.add(printed)
 
     // The sloth sums up in the same way when he's asked, and for a player who comes back.
     conclusion = if is_over { ruling(heard, current.court.is_truce) } else { brief(heard) }
     summary = "{in_full(heard)}{conclusion} {tally(heard)} {prompt(heard, current)}"
-    expect_passages(session.respond(edit sitting, "sloth") else panic("it isn't quit"), [summary])
+    expect_passages(reply(edit sitting, "sloth"), [summary])
     expect_passages(session.recap(current), [summary])
   }
 
