@@ -35,7 +35,7 @@ test "whole games keep the rules, as a listener would judge them" (seed: Int) {
   _ = listen_to_game(seed, 60)
 }
 
-test "so do long games, in which he concedes both for breath and in parting" {
+test "long games keep the rules, and have him concede both for breath and in parting" {
   games = List.filled_by(24, seed => listen_to_game(seed, 400))
   for_breath = games.sum(heard => heard.replies.count(reply => reply.conceded is not none))
   in_all = games.sum(heard => heard.conceded.count(((troop, _)) => troop == :howlers))

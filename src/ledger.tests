@@ -137,7 +137,7 @@ test "a season's figs go where the ledger says" (seed: Int, style: Style) {
   _ = play_season(seed, style)
 }
 
-test "those seasons have a tree that's stripped bare, and each ending in which a troop lasts" {
+test "random seasons have a tree that's stripped bare, and each ending in which a troop lasts" {
   ledgers = Style.all.flat_map(style => List.filled_by(20, seed => play_season(seed, style)))
   for who in ["Both troops", "Only your troop", "Only their troop"] {
     expect ledgers.any(ledger => ledger.ending().contains(who))

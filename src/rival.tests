@@ -170,7 +170,7 @@ test "in any dispute, he chooses as the plain model does" (seed: Int) {
   _ = check_random_dispute(seed)
 }
 
-test "those disputes include answers and titles, with breath and without" {
+test "in random disputes he chooses both answers and titles, with breath and without" {
   var choices = List<Reply>()
   for seed in 0..200 { choices.append(check_random_dispute(seed)) }
   for kind in [(false, false), (false, true), (true, false), (true, true)] {

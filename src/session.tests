@@ -147,7 +147,7 @@ test "undo gives no concession back, and says why" {
   expect reply(edit sitting, "claim 7").contains("You conceded that on Monday")
 }
 
-test "nor does it give the howler back what he conceded for breath" {
+test "undo doesn't give the howler back what he conceded for breath" {
   var sitting = begin(2)
   enter(edit sitting, ["a 8", "c 6", "c 9"])
   expect reply(edit sitting, "g 4").contains("He may never rely on it again.")
@@ -188,7 +188,7 @@ test "no concession reads as if its event were more recent than it is" (seed: In
   _ = read_concessions(seed, is_season: each(false, true), actions: 80)
 }
 
-test "nor in a long game, where both troops have concessions from earlier weeks" {
+test "in a long game, both troops' concessions from earlier weeks read as old as they are" {
   entries = read_concessions(4, is_season: false, actions: 400).split_text("Morning ").list()
   for who in ["he", "you"] {
     expect entries.any(entry => entry.contains(": {who} gave up") and entry.contains(" days ago,"))

@@ -32,24 +32,30 @@ test "a concession isn't taken back, though the move after it is" {
   expect sitting.game == conceded
 }
 
+type Outcome = taken_back | too_late | no_move | player_conceded | howler_conceded
+
 // Returns what `undo` should do, going only by what the last move was announced to have led to.
-fn expected_outcome(last_move: [Happening]) -> Text {
+fn expected_outcome(last_move: [Happening]) -> Outcome {
   if last_move.any(one => one is :ruled(_) | :truce_offered(true) | :bargained(_, _, _, true)) {
-    return "too late"
+    return :too_late
   }
 
   match last_move {
-    [] | [:dawn, ..] => "no move"
-    [:conceded(made, _)] if made.report.troop == :capuchins => "you conceded"
-    else => if last_move.any(one => one is :conceded(_, _)) { "he conceded" } else { "taken back" }
+    [] | [:dawn, ..] => :no_move
+    [:conceded(made, _)] if made.report.troop == :capuchins => :player_conceded
+    else => if last_move.any(one => one is :conceded(_, _)) {
+      :howler_conceded
+    } else {
+      :taken_back
+    }
   }
 }
 
 // Plays and takes back at random, beside a second game that's only given the moves that are kept.
 // Returns what became of each `undo`.
-fn play_with_undos(seed: Int, is_season: Bool, steps: Int) -> List<Text> {
+fn play_with_undos(seed: Int, is_season: Bool, steps: Int) -> List<Outcome> {
   var sitting = begin(seed, is_season: is_season), kept = copy sitting.game, rng = random.new(seed)
-  var pending: Action? = none, last_move = List<Happening>(), outcomes = List<Text>()
+  var pending: Action? = none, last_move = List<Happening>(), outcomes = List<Outcome>()
   for _ in 0..steps {
     if rng.below(4) > 0 {
       action = any_action(sitting.game, edit rng)
@@ -64,17 +70,17 @@ fn play_with_undos(seed: Int, is_season: Bool, steps: Int) -> List<Text> {
     before = copy sitting
     outcome = expected_outcome(last_move)
     match outcome {
-      "taken back" => {
+      :taken_back => {
         sitting.undo()
         pending = none
         last_move = []
       }
-      "too late" => expect sitting.undo() fails Refusal.morning_over
-      "no move" => expect sitting.undo() fails UndoRefusal.no_move
-      else => expect sitting.undo() fails UndoRefusal.concession_made
+      :too_late => expect sitting.undo() fails Refusal.morning_over
+      :no_move => expect sitting.undo() fails UndoRefusal.no_move
+      :player_conceded | :howler_conceded => expect sitting.undo() fails UndoRefusal.concession_made
     }
 
-    expect if outcome == "taken back" { sitting.game == kept } else { sitting == before }
+    expect if outcome == :taken_back { sitting.game == kept } else { sitting == before }
     outcomes.push(outcome)
   }
 
@@ -87,7 +93,5 @@ test "a game with undos is the game of the moves that were kept" (seed: Int, is_
 
 test "long games have every outcome of an undo, even after he concedes for breath" {
   outcomes = List.filled_by(24, seed => play_with_undos(seed, false, 400)).flat_map(one => one)
-  for outcome in ["taken back", "too late", "no move", "you conceded", "he conceded"] {
-    expect outcomes.has(outcome)
-  }
+  for outcome in Outcome.all { expect outcomes.has(outcome) }
 }

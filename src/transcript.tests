@@ -327,7 +327,7 @@ fn read_game(seed: Int, actions: Int) -> Text {
 
 test "what the player reads is what the listener would say" (seed: Int) { _ = read_game(seed, 40) }
 
-test "those games have every kind of ruling and memory, and hindsight that differs from a ruling" {
+test "random games print every kind of ruling and memory, and hindsight that contradicts a ruling" {
   transcript = List.filled_by(6, seed => read_game(seed, 300)).join(" ")
   for passage in [
     "The capuchins eat today.",
