@@ -1,14 +1,12 @@
 // Runs the mornings: whose turn it is, when the sloth rules, and what carries over to the next
 // dawn.
 import json { Json }
-import ./debate { Claim, Debate, Fate, Letter, Verdict }
-import ./gossip
+import ./debate { Claim, Debate, Letter, Verdict }
+import ./fates { Change }
 import ./history { Event, Report, Troop }
+import ./memory { Memory, fallen_events, known_at_dawn, remember }
 import ./rival
 import ./season { Figs, Season }
-
-// How a claim ended on an earlier morning. A title that stood has been paid in figs, and is spent.
-pub data Memory { report: Report, morning: Int, fate: Fate, is_spent: Bool }
 
 pub type Game {
   pub readonly seed: Int,
@@ -52,9 +50,6 @@ pub type Happening =
   | truce_offered(is_accepted: Bool)
   | bargained(asked: Figs, left: Figs, price: Figs, is_accepted: Bool)
   | ruled(Verdict)
-
-// `was` is none for a claim that has just been made.
-pub data Change { made: Claim, was: Fate?, now: Fate }
 
 // Why an action was refused, if it wasn't for a rule of the debate.
 pub type Mistake =
@@ -253,11 +248,11 @@ fn tell(edit court: Debate, report: Report, target: Letter?) -> Happening {
     if is_used(old court, other) { is_used(court, other) }
   }
 
-  before = fates_by_letter(court)
+  before = fates.by_letter(court)
   opposed: Claim? = court.claims.first_where(other => other.letter == target)
   court.make_claim(report, target)
   made = court.claims.last() else panic("a claim has just been made")
-  :claimed(made, opposed, changes(before, court))
+  :claimed(made, opposed, fates.changes(before, court))
 }
 
 fn concede(edit court: Debate, troop: Troop, letter: Letter) -> Happening {
@@ -266,26 +261,9 @@ fn concede(edit court: Debate, troop: Troop, letter: Letter) -> Happening {
     if is_used(old court, other) { is_used(court, other) }
   }
 
-  before = fates_by_letter(court)
+  before = fates.by_letter(court)
   made = court.concede(troop, letter)
-  :conceded(made, changes(before, court))
-}
-
-fn fates_by_letter(court: Debate) -> Map<Letter, Fate> {
-  var fates = Map<Letter, Fate>()
-  for at, fate in court.fates() { fates[court.claims[at].letter] = fate }
-  fates
-}
-
-fn changes(before: Map<Letter, Fate>, court: Debate) -> List<Change> {
-  var found = List<Change>()
-  for at, now in court.fates() {
-    made = court.claims[at]
-    was = before.get(made.letter)
-    if was != now { found.push(Change { made, was, now }) }
-  }
-
-  found
+  :conceded(made, fates.changes(before, court))
 }
 
 fn Game.howlers_move(self) -> rival.Move? {
@@ -294,8 +272,7 @@ fn Game.howlers_move(self) -> rival.Move? {
     result == rival.choose(@court, @known.filter(report => report.troop == :howlers), fell_before)
   }
 
-  fallen = @memories.filter(memory => memory.fate == :knocked_down)
-  rival.choose(@court, @reports_of(:howlers), fallen.map(memory => memory.report.event))
+  rival.choose(@court, @reports_of(:howlers), fallen_events(@memories))
 }
 
 // Returns none if he has nothing to say.
@@ -374,26 +351,6 @@ fn Game.close(edit self) -> List<Happening> {
   @court.close()
   if edit @season is some(figs) { figs.divide(@court) }
   happenings + [:ruled(@court.verdict())]
-}
-
-fn remember(edit memories: List<Memory>, court: Debate) {
-  morning = court.morning()
-  memories.retain(memory => memory.morning > morning - gossip.days_remembered)
-  for at, fate in court.fates() {
-    report = court.claims[at].report
-    is_spent = not court.is_truce and report.is_title() and fate is :stands | :rescued
-    memories.push(Memory { report, morning, fate, is_spent })
-  }
-}
-
-// Returns both troops' reports after the night's news.
-fn known_at_dawn(known: [Report], memories: [Memory], court: Debate, seed: Int) -> List<Report> {
-  used_up = gossip.UsedUp {
-    conceded: court.concessions.map(concession => concession.event),
-    spent: memories.filter(memory => memory.is_spent).map(memory => memory.report.event),
-  }
-
-  gossip.overnight(known, used_up, court.morning(), seed)
 }
 
 // The night's news arrives, and the howler opens the dispute.

@@ -103,7 +103,7 @@ test "when he loses, he concedes a fallen title for good" {
 test "he opens with his firmest title, unless it was knocked down on an earlier morning" {
   firmest = theirs(:promise(:howlers), :iguana, :saw)
   other = theirs(:favor(:howlers), :toucan)
-  fate = each(Fate.all)
+  fate = each(debate.Fate.all)
   memories = [Memory { report: firmest, morning: 0, fate, is_spent: false }]
   game = Game { seed: 1, court: Debate.new(), known: [firmest, other], memories }
   expect game.howlers_move()?.report == if fate == :knocked_down { other } else { firmest }

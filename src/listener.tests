@@ -1,7 +1,8 @@
 // Follows a game by what's said aloud, and holds both troops and the sloth to the plain rules.
 import ./debate { Claim, Fate, Letter, Verdict }
-import ./game { Happening, Memory }
+import ./game { Happening }
 import ./history { Event, Report, Troop }
+import ./memory { Memory }
 import ./plain { Reply }
 
 pub data Listener {

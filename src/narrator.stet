@@ -1,6 +1,7 @@
 // Tells the player what has just happened.
 import ./debate { Claim, Fate }
-import ./game { Change, Game, Happening }
+import ./fates { Change }
+import ./game { Game, Happening }
 import ./harvest
 import ./history { Angle, Report, Troop }
 import ./prose { capitalized, claim_name, letter_name, one_of, paragraph, weekday }
