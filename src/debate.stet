@@ -243,6 +243,11 @@ pub fn Debate.verdict(self) -> Verdict {
   verdict_on(@reports())
 }
 
+// Fails if this morning's dispute has ended.
+pub fn Debate.check_open(self) {
+  if @ruling is not none { fail Refusal.morning_over }
+}
+
 // Returns why the report can't be told now, as an attack on the target or, with none, as a title.
 pub fn Debate.refusal(self, report: Report, target: Letter?) -> Refusal? {
   claim (result is none) == may_tell(self, report, target)
@@ -326,7 +331,7 @@ pub fn Debate.concede(edit self, troop: Troop, letter: Letter) -> Claim {
     }
   }
 
-  if @ruling is not none { fail Refusal.morning_over }
+  @check_open()
   conceded = copy @claims[@position_of(letter) else fail Refusal.no_such_claim(letter)]
   if conceded.report.troop != troop { fail Refusal.other_troops_claim(letter) }
 

@@ -142,7 +142,8 @@ proof fn fewer_unused(before: Debate, now: Debate, reports: [Report]) {
   if reports.size > 0 { fewer_unused(before, now, reports[..reports.size - 1]) }
 }
 
-// Takes the player's action, and the howler's reply to it.
+// Takes the player's action, and the howler's reply to it. A concession gives him no turn, and nor
+// does an offer.
 pub fn Game.play(edit self, action: Action) -> List<Happening> {
   claim succeeds == is_allowed(old self, action)
   claim if fails { self == old self }
@@ -206,34 +207,52 @@ pub fn Game.play(edit self, action: Action) -> List<Happening> {
   }
 
   match action {
-    :tell(number, target) => {
-      reports = @reports_of(:capuchins)
-      if not (1 <= number <= reports.size) { fail Mistake.no_such_report(number) }
-      said = tell(edit @court, reports[number - 1], target)
-      [said] + (@howlers_turn() else [:howler_silent])
-    }
-    // A concession doesn't use up the player's turn.
+    :tell(number, target) => @tell_report(number, target)
     :concede(letter) => [concede(edit @court, :capuchins, letter)]
-    :rest => {
-      if @court.ruling is not none { fail debate.Refusal.morning_over }
-      @howlers_turn() else @close()
-    }
-    // Nor does an offer that he turns down.
-    :offer_truce => {
-      if @court.ruling is not none { fail debate.Refusal.morning_over }
-      is_accepted = rival.accepts_truce(@court, @howlers_move())
-      if is_accepted { @agree_to_share(none) }
-      [:truce_offered(is_accepted)]
-    }
-    :ask_for_figs(asked) => [@bargain(asked)]
-    :next_morning => {
-      if @court.ruling is none { fail Mistake.morning_not_over }
-      if @is_season_over() { fail Mistake.season_over }
-      remember(edit @memories, @court)
-      @court.next_morning()
-      @dawn()
-    }
+    :rest => @rest()
+    :offer_truce => [@offer_truce()]
+    :ask_for_figs(asked) => [@ask_for_figs(asked)]
+    :next_morning => @next_morning()
   }
+}
+
+fn Game.tell_report(edit self, number: Int, target: Letter?) -> List<Happening> {
+  reports = @reports_of(:capuchins)
+  if not (1 <= number <= reports.size) { fail Mistake.no_such_report(number) }
+  said = tell(edit @court, reports[number - 1], target)
+  [said] + (@howlers_turn() else [:howler_silent])
+}
+
+fn Game.rest(edit self) -> List<Happening> {
+  @court.check_open()
+  @howlers_turn() else @close()
+}
+
+fn Game.offer_truce(edit self) -> Happening {
+  @court.check_open()
+  is_accepted = rival.accepts_truce(@court, @howlers_move())
+  if is_accepted { @end_morning(:truce) }
+  :truce_offered(is_accepted)
+}
+
+fn Game.ask_for_figs(edit self, asked: Int) -> Happening {
+  if @season is none { fail Mistake.not_a_season }
+  @court.check_open()
+  left = season.figs_left(@court)
+  if not season.can_ask(asked, left) { fail Mistake.lopsided_offer }
+
+  price = rival.price(@court, @howlers_move(), left)
+  is_accepted = left - asked >= price
+  if is_accepted { @end_morning(:bargain(asked)) }
+  :bargained(asked, left, price, is_accepted)
+}
+
+fn Game.next_morning(edit self) -> List<Happening> {
+  if @court.ruling is none { fail Mistake.morning_not_over }
+  if @is_season_over() { fail Mistake.season_over }
+  remember(edit @memories, @court)
+  @court.next_morning()
+  @dawn()
 }
 
 fn tell(edit court: Debate, report: Report, target: Letter?) -> Happening {
@@ -314,24 +333,6 @@ fn Game.howlers_turn(edit self) -> List<Happening>? {
   happenings
 }
 
-// He takes the offer if it leaves him his price, and otherwise nothing changes.
-fn Game.bargain(edit self, asked: Int) -> Happening {
-  if @season is none { fail Mistake.not_a_season }
-  if @court.ruling is not none { fail debate.Refusal.morning_over }
-  left = season.figs_left(@court)
-  if not season.can_ask(asked, left) { fail Mistake.lopsided_offer }
-
-  price = rival.price(@court, @howlers_move(), left)
-  is_accepted = left - asked >= price
-  if is_accepted { @agree_to_share(asked) }
-  :bargained(asked, left, price, is_accepted)
-}
-
-fn Game.agree_to_share(edit self, asked: Figs?) {
-  @court.agree_to_share()
-  if edit @season is some(figs) { figs.divide(@court, asked) }
-}
-
 fn Game.close(edit self) -> List<Happening> {
   // If he has lost, and a title of his is knocked down, he concedes it.
   claim if rival.parting_concession(old @court) is some(letter) {
@@ -348,9 +349,23 @@ fn Game.close(edit self) -> List<Happening> {
     happenings.push(conceded)
   }
 
-  @court.close()
-  if edit @season is some(figs) { figs.divide(@court) }
+  @end_morning(:ruling)
   happenings + [:ruled(@court.verdict())]
+}
+
+// A truce is an agreement to take half each. In a bargain, the player gets the figs asked for.
+type Ending = ruling | truce | bargain(asked: Figs)
+
+// Ends the dispute and, in a season, divides the morning's crop.
+fn Game.end_morning(edit self, ending: Ending) {
+  match ending {
+    :ruling => @court.close()
+    :truce | :bargain(_) => @court.agree_to_share()
+  }
+
+  if edit @season is some(figs) {
+    figs.divide(@court, if ending is :bargain(asked) { asked } else { none })
+  }
 }
 
 // The night's news arrives, and the howler opens the dispute.

@@ -1,5 +1,5 @@
 // A game as it's played in one run of the program, which lets the last move be taken back.
-import ./debate { Refusal }
+import ./debate
 import ./game { Action, Game, Happening }
 import ./season
 
@@ -67,7 +67,7 @@ pub fn Sitting.undo(edit self) {
   claim succeeds == (old self).may_undo()
   claim if fails { self == old self } else { not @may_undo() }
 
-  if @game.court.ruling is not none { fail Refusal.morning_over }
+  @game.court.check_open()
   before = @before_move else fail UndoRefusal.no_move
 
   // No concession is ever forgotten, whichever troop made it.

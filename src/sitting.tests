@@ -18,7 +18,7 @@ test "undo reaches past a refusal, and offers that he turns down" {
 
 test "a morning that has ended stays ended, and the next has nothing to take back" {
   var sitting = begin(4, [each(Action.rest, :ask_for_figs(4))], is_season: true)
-  expect sitting.undo() fails Refusal.morning_over
+  expect sitting.undo() fails debate.Refusal.morning_over
   _ = sitting.play(:next_morning)
   expect sitting.undo() fails UndoRefusal.no_move
 }
@@ -75,7 +75,7 @@ fn play_with_undos(seed: Int, is_season: Bool, steps: Int) -> List<Outcome> {
         pending = none
         last_move = []
       }
-      :too_late => expect sitting.undo() fails Refusal.morning_over
+      :too_late => expect sitting.undo() fails debate.Refusal.morning_over
       :no_move => expect sitting.undo() fails UndoRefusal.no_move
       :player_conceded | :howler_conceded => expect sitting.undo() fails UndoRefusal.concession_made
     }
