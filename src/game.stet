@@ -8,6 +8,9 @@ import ./memory { Memory, fallen_events, known_at_dawn, remember }
 import ./rival
 import ./season { Figs, Season }
 
+// These parts are only for the prover.
+part game/rules, game/resting, game/alike
+
 pub type Game {
   pub readonly seed: Int,
   pub readonly court: Debate,
@@ -89,57 +92,6 @@ pub fn Game.memory_of(self, report: Report) -> Memory? {
 // Returns who would eat if both troops told everything that no concession bars.
 pub fn Game.verdict_if_all_told(self) -> Verdict {
   debate.verdict_on(@known.filter(report => @court.concession_of(report) is none))
-}
-
-pub spec fn is_allowed(game: Game, action: Action) -> Bool {
-  match action {
-    :tell(number, target) => 1 <= number <= game.reports_of(:capuchins).size
-      and debate.may_tell(game.court, game.reports_of(:capuchins)[number - 1], target)
-    :concede(letter) => game.court.ruling is none and debate.owns(game.court, :capuchins, letter)
-    :rest | :offer_truce => game.court.ruling is none
-    :ask_for_figs(asked) => game.season is not none
-      and game.court.ruling is none
-      and asked >= 1
-      and season.figs_left(game.court) - asked >= 1
-    :next_morning => game.court.ruling is not none and not game.is_season_over()
-  }
-}
-
-// Whether each concession that's announced is recorded, and neither troop says anything that rests
-// on what it had conceded.
-spec fn heed_concessions(happenings: [Happening], before: Debate, now: Debate) -> Bool {
-  every happening in happenings {
-    match happening {
-      :conceded(made, _) => debate.is_conceded(now, made.report)
-      :claimed(made, _, _) => not debate.is_barred(before, made.report)
-      :dawn | :howler_silent | :truce_offered(_) | :bargained(_, _, _, _) | :ruled(_) => true
-    }
-  }
-}
-
-spec fn ends_with_his_claim(happenings: [Happening]) -> Bool {
-  happenings.last() is some(:claimed(made, _, _)) and made.report.troop == :howlers
-}
-
-spec fn is_used(court: Debate, report: Report) -> Bool {
-  debate.is_said(court, report) or debate.is_barred(court, report)
-}
-
-spec fn unused_count(court: Debate, reports: [Report]) -> Int {
-  reports.count(report => not is_used(court, report))
-}
-
-proof fn fewer_unused(before: Debate, now: Debate, reports: [Report]) {
-  require every report in reports {
-    if is_used(before, report) { is_used(now, report) }
-  }
-
-  claim unused_count(now, reports) <= unused_count(before, reports)
-  claim if any report in reports { is_used(now, report) and not is_used(before, report) } {
-    unused_count(now, reports) < unused_count(before, reports)
-  }
-
-  if reports.size > 0 { fewer_unused(before, now, reports[..reports.size - 1]) }
 }
 
 // Takes the player's action, and the howler's reply to it. A concession gives him no turn, and nor
@@ -372,28 +324,4 @@ fn Game.end_morning(edit self, ending: Ending) {
 fn Game.dawn(edit self) -> List<Happening> {
   @known = known_at_dawn(@known, @memories, @court, @seed)
   [Happening.dawn] + (@howlers_turn() else [:howler_silent])
-}
-
-// A season opens just as the endless game does.
-pub proof fn starts_alike(seed: Int) {
-  claim if start(seed, is_season: true) returns (game, opening) and start(seed) returns endless {
-    (Game { ..game, season: none }, opening) == endless
-  }
-}
-
-// Makes the same move in a season and in the endless game. It's only for its claim, that figs never
-// sway the argument.
-pub fn plays_alike(take game: Game, action: Action) -> Bool {
-  require action is not :ask_for_figs(_) and not game.is_season_over()
-  claim result
-
-  var endless = Game { ..game, season: none }
-  prove game.howlers_move() == endless.howlers_move()
-  with_figs = game.play(action) catch _ { [] }
-  without = endless.play(action) catch _ { [] }
-  prove game.memories == endless.memories by { cases action }
-  prove game.known == endless.known by { cases action }
-  prove game.court == endless.court by { cases action }
-  prove with_figs == without by { cases action }
-  with_figs == without and Game { ..game, season: none } == endless
 }
