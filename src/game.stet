@@ -99,35 +99,11 @@ pub fn Game.verdict_if_all_told(self) -> Verdict {
 pub fn Game.play(edit self, action: Action) -> List<Happening> {
   claim succeeds == is_allowed(old self, action)
   claim if fails { self == old self }
-
-  // A troop is only given the tree on what stands, and the ruling that's announced is the one kept.
-  claim if succeeds and @court.ruling is some(ruling) {
-    if @court.is_truce and action is :offer_truce | :ask_for_figs(_) {
-      ruling == :sharing
-    } else {
-      action == :rest and ruling == @court.verdict() and result.has(:ruled(ruling))
-    }
-  }
-
-  // A rest that doesn't end the morning costs him a report, so resting ends it sooner or later.
-  claim if succeeds and action == :rest and @court.ruling is none {
-    @known == old @known and unused_count(@court, @known) < unused_count(old @court, @known)
-  }
-
   claim if succeeds { heed_concessions(result, old @court, @court) }
-
-  // The player's claim or concession is the one that was asked for, and is announced first.
-  claim if succeeds and action is :tell(number, _) {
-    result.first() is some(:claimed(made, _, _))
-      and made.report == (old self).reports_of(:capuchins)[number - 1]
-      and debate.is_said(@court, made.report)
-  }
-
-  claim if succeeds and action is :concede(letter) {
-    result.first() is some(:conceded(made, _))
-      and made.letter == letter
-      and (old @court).claims.has(made)
-  }
+  claim if succeeds { makes_move_asked_for(action, result, old self, self) }
+  claim if succeeds { rules_on_what_stands(action, result, @court) }
+  claim if succeeds { pays_what_is_due(action, self) }
+  claim if succeeds and action == :rest { nears_ruling(old self, self) }
 
   // He gets his turn after each claim, rest and dawn, and lets it go only if he has no move.
   claim if succeeds and action is :tell(_, _) | :next_morning {
@@ -138,24 +114,10 @@ pub fn Game.play(edit self, action: Action) -> List<Happening> {
     ends_with_his_claim(result) or (old self).howlers_move() is none
   }
 
-  // A move that ends a season's morning divides its crop by the verdict, or as was offered.
-  claim if succeeds and @court.ruling is not none and @season is some(figs) {
-    figs.divisions.last() is some(eaten)
-      and season.is_due(eaten, @court, if action is :ask_for_figs(asked) { asked } else { none })
-  }
-
-  // He takes an offer of figs exactly when it meets his price, and a refusal costs nothing.
+  // His price goes by the verdict that his next move would bring.
   claim if succeeds and action is :ask_for_figs(asked) {
-    left = season.figs_left(old @court)
     foreseen = rival.verdict_after(old @court, (old self).howlers_move())
-    if rival.meets_price(left - asked, left, foreseen) {
-      result is [:bargained(_, _, _, true)]
-        and @court.is_truce
-        and @court.ruling == :sharing
-        and @court.concessions == old @court.concessions
-    } else {
-      result is [:bargained(_, _, _, false)] and self == old self
-    }
+    answers_by_price(asked, foreseen, result, old self, self)
   }
 
   match action {
@@ -285,7 +247,12 @@ fn Game.howlers_turn(edit self) -> List<Happening>? {
   happenings
 }
 
+// The sloth rules, after any parting concession of the howler's.
 fn Game.close(edit self) -> List<Happening> {
+  claim if (old @court).ruling is none {
+    @court.ruling is some(ruling) and ruling == @court.verdict() and result.has(:ruled(ruling))
+  }
+
   // If he has lost, and a title of his is knocked down, he concedes it.
   claim if rival.parting_concession(old @court) is some(letter) {
     result.first() is some(:conceded(made, _))
@@ -310,6 +277,11 @@ type Ending = ruling | truce | bargain(asked: Figs)
 
 // Ends the dispute and, in a season, divides the morning's crop.
 fn Game.end_morning(edit self, ending: Ending) {
+  claim if @season is some(figs) {
+    figs.divisions.last() is some(eaten)
+      and season.is_due(eaten, @court, if ending is :bargain(asked) { asked } else { none })
+  }
+
   match ending {
     :ruling => @court.close()
     :truce | :bargain(_) => @court.agree_to_share()
