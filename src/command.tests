@@ -1,4 +1,4 @@
-import ./prose
+import ./wording/prose
 
 test parse {
   "claim 3"            => :act(:tell(3, none))

@@ -4,10 +4,10 @@ import file_changes
 import io
 import system
 import ./game { Game }
-import ./narrator
 import ./saved { SaveFile }
 import ./session
 import ./sitting { Sitting }
+import ./wording/narrator
 
 // Reading a pipe or a device might never end, so a file is only read if it was last seen to be
 // ordinary, a folder or missing.

@@ -2,13 +2,13 @@
 import ./command { Unclear }
 import ./debate { Refusal }
 import ./game { Game, Mistake }
-import ./harvest
-import ./hints
-import ./narrator
-import ./prose { letter_name, paragraph, weekday }
 import ./season
 import ./sitting { Sitting, UndoRefusal }
-import ./sloth
+import ./wording/harvest
+import ./wording/hints
+import ./wording/narrator
+import ./wording/prose { letter_name, paragraph, weekday }
+import ./wording/sloth
 
 const welcome = """
   THE FIG TREE DISPUTE

@@ -8,8 +8,8 @@ import ./history { Report, Troop }
 import ./listener { Listener }
 import ./plain
 import ./player
-import ./prose { capitalized, letter_name, listed, weekday }
 import ./session
+import ./wording/prose { capitalized, letter_name, listed, weekday }
 
 // Expects the text to have each of these passages in turn, however its lines are broken, and to end
 // with the last.

@@ -1,4 +1,4 @@
-import ./samples { ours, theirs }
+import ../samples { ours, theirs }
 
 const promise = Claim { letter: 0, report: theirs(:promise(:howlers), :toucan) }
 const nap = Claim { letter: 1, report: ours(:asleep(:toucan), :coati, :heard) }

@@ -1,4 +1,4 @@
-import ./samples { after, ours, theirs }
+import ../samples { after, ours, theirs }
 
 fn rescue() -> Debate {
   after([

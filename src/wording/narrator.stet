@@ -1,9 +1,9 @@
 // Tells the player what has just happened.
-import ./debate { Claim, Fate }
-import ./fates { Change }
-import ./game { Game, Happening }
+import ../debate { Claim, Fate }
+import ../fates { Change }
+import ../game { Game, Happening }
+import ../history { Angle, Report, Troop }
 import ./harvest
-import ./history { Angle, Report, Troop }
 import ./prose { capitalized, claim_name, letter_name, one_of, paragraph, weekday }
 import ./sloth
 

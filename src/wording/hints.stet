@@ -1,6 +1,6 @@
 // Helps a player who's stuck. It uses only the player's own reports, and what has been said aloud.
-import ./debate { Claim, Debate }
-import ./history { Report }
+import ../debate { Claim, Debate }
+import ../history { Report }
 import ./prose { letter_name, listed, paragraph }
 
 // Lists what the player could say, given the breath for it. `reports` are in their numbered order.

@@ -1,4 +1,4 @@
-import ./samples { ours, theirs }
+import ../samples { ours, theirs }
 
 test letter_name {
   0   => "A"

@@ -1,8 +1,8 @@
 // The old sloth's summing up.
-import ./debate { Debate, Fate, Verdict }
-import ./history
+import ../debate { Debate, Fate, Verdict }
+import ../history
+import ../standing { Status }
 import ./prose { capitalized, claim_name, letter_name, listed, paragraph }
-import ./standing { Status }
 
 pub table fate_name(fate: Fate) -> Str {
   :stands       => "standing"

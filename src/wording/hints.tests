@@ -1,8 +1,8 @@
 import random
-import ./debate { Letter }
-import ./game { Action }
-import ./player
-import ./samples { ours, theirs }
+import ../debate { Letter }
+import ../game { Action }
+import ../player
+import ../samples { ours, theirs }
 
 test "a hint names each answer and its risks, and leaves out what's used" {
   reports = [

@@ -1,7 +1,7 @@
 // Puts reports, letters and days into words, and words into lines.
 import unicode/wrapping
-import ./debate { Claim, Letter }
-import ./history { Event, Evidence, Report, Troop }
+import ../debate { Claim, Letter }
+import ../history { Event, Evidence, Report, Troop }
 
 const line_width = 79
 

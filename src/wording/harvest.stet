@@ -1,7 +1,7 @@
 // Puts a season's figs into words.
-import ./debate { Debate }
+import ../debate { Debate }
+import ../season { Season }
 import ./prose { weekday }
-import ./season { Season }
 
 // The line that comes before every prompt.
 pub fn score(figs: Season, court: Debate) -> Text {
