@@ -7,6 +7,7 @@ import ./game { Game }
 import ./saved { SaveFile }
 import ./session
 import ./sitting { Sitting }
+import ./wording/help
 import ./wording/narrator
 
 // Reading a pipe or a device might never end, so a file is only read if it was last seen to be
@@ -43,8 +44,7 @@ fn begin(earlier: Game?, seed: Int?, is_season: Bool) -> (Game, Text) {
   }
 
   (current, opening) = game.start(seed else Random.below(1_000_000), is_season)
-  text =
-    session.introduction(current) + narrator.narrate(current, opening) + session.prompt(current)
+  text = help.introduction(current) + narrator.narrate(current, opening) + session.prompt(current)
   (current, text)
 }
 

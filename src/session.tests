@@ -3,7 +3,7 @@ import ./driver { begin, enter, reply }
 import ./player
 
 fn any_line(edit rng: random.Rng) -> Text {
-  letter = letter_name(rng.below(7))
+  letter = prose.letter_name(rng.below(7))
   number = rng.below(14)
   match rng.below(13) {
     0 => "claim {number}"
@@ -70,24 +70,6 @@ test "after the ruling, a hint offers no moves" {
     == ["The sloth has ruled on this morning.", "-- Type next for another dawn, or quit."]
 }
 
-test "each command in the help is understood as what it says" {
-  entries = help.cut_text("\n\n").0.lines().filter(line => not line.starts_with(" "))
-  expect entries.map(line => command.parse(line.cut_text("   ").0)) == [
-    :act(:tell(3, none)),
-    :act(:tell(3, 0)),
-    :act(:concede(1)),
-    :act(:rest),
-    :act(:offer_truce),
-    :undo,
-    :act(:next_morning),
-    :list,
-    :hint,
-    :sum_up,
-    :concessions,
-    :quit,
-  ]
-}
-
 test "after Sunday, the prompt says who will last, and the player can only look" {
   var sitting = begin(4, is_season: true)
   for _ in 0..7 { enter(edit sitting, ["rest", "next"]) }
@@ -113,16 +95,6 @@ test "an offer that would leave a troop no fig is refused, however far out it is
   expect reply(edit sitting, line).starts_with("Ask for at least one fig, and leave him at least")
   _ = reply(edit sitting, "rest")
   expect reply(edit sitting, line).starts_with("The sloth has ruled on this morning.")
-}
-
-test "the help mentions --season, and in a season explains its commands" {
-  var endless = begin(4), sitting = begin(4, is_season: true)
-  expect reply(edit endless, "help") == help + endless_help + prompt(endless.game)
-  expect endless_help.contains("--season")
-  expect reply(edit sitting, "help") == help + season_help + prompt(sitting.game)
-  entries = season_help.lines().filter(line => line.contains("   ") and not line.starts_with(" "))
-  expect entries.map(line => command.parse(line.cut_text("   ").0, is_season: true))
-    == [:act(:ask_for_figs(5)), :figs]
 }
 
 test "a move can be made and taken back any number of times" {
@@ -161,12 +133,12 @@ fn day_meant(entry: Str, today: Int) -> Int {
   words = (entry.cut_text(" that on ").1 else panic("it names a day")).words().list()
   if words is [name, count, "days", "ago,", ..] {
     age = count.to_int() else panic("it's a number")
-    expect age >= 7 and name == "{weekday(today - age)},"
+    expect age >= 7 and name == "{prose.weekday(today - age)},"
     return today - age
   }
 
   week = List.filled_by(7, age => today - age)
-  week.first_where(day => weekday(day) == words[0]) else panic("it's a weekday")
+  week.first_where(day => prose.weekday(day) == words[0]) else panic("it's a weekday")
 }
 
 // Reads the concessions after every move of a random game, and returns the last reading.

@@ -2,10 +2,11 @@
 import ../debate { Claim, Debate }
 import ../history { Report }
 import ./prose { letter_name, listed, paragraph }
+import ./refusals
 
 // Lists what the player could say, given the breath for it. `reports` are in their numbered order.
 pub fn suggestions(court: Debate, reports: [Report]) -> Text {
-  if court.ruling is not none { return "The sloth has ruled on this morning.\n" }
+  if court.ruling is not none { return paragraph(refusals.explain_refusal(:morning_over)) }
   var text = ""
   for at, status in court.statuses() {
     made = court.claims[at]
