@@ -9,6 +9,7 @@ import ./session
 import ./sitting { Sitting }
 import ./wording/help
 import ./wording/narrator
+import ./wording/overview
 
 // Reading a pipe or a device might never end, so a file is only read if it was last seen to be
 // ordinary, a folder or missing.
@@ -40,11 +41,11 @@ fn begin(earlier: Game?, seed: Int?, is_season: Bool) -> (Game, Text) {
   if earlier is some(current) {
     if seed is not none and seed != current.seed { fail OtherSeed { saved_seed: current.seed } }
     if is_season and current.season is none { fail NotASeason {} }
-    return (current, session.recap(current))
+    return (current, overview.recap(current))
   }
 
   (current, opening) = game.start(seed else Random.below(1_000_000), is_season)
-  text = help.introduction(current) + narrator.narrate(current, opening) + session.prompt(current)
+  text = help.introduction(current) + narrator.narrate(current, opening) + overview.prompt(current)
   (current, text)
 }
 
@@ -70,7 +71,7 @@ fn play(options: Options) {
     show(reply, sitting.game, edit file)
   }
 
-  io.write_stdout("The sloth is already asleep. This was history {sitting.game.seed}.\n")
+  io.write_stdout(narrator.farewell(sitting.game))
 }
 
 fn main() -> u8 {

@@ -1,5 +1,5 @@
-// Answers each of the player's lines with the lines to print.
-import ./command { Unclear }
+// Answers each of the player's lines with the lines to print. Their words all come from wording/.
+import ./command { Command, Unclear }
 import ./debate { Refusal }
 import ./game { Game, Mistake }
 import ./season
@@ -8,6 +8,7 @@ import ./wording/harvest
 import ./wording/help
 import ./wording/hints
 import ./wording/narrator
+import ./wording/overview
 import ./wording/prose { paragraph }
 import ./wording/refusals
 import ./wording/sloth
@@ -22,12 +23,10 @@ pub fn respond(edit sitting: Sitting, line: Str) -> Text? {
 
   // Only a move or an undo that's allowed changes the game, so a refusal costs nothing.
   claim sitting == old sitting
-    or (command.parse(line, (old sitting).game.season is not none) returns :undo
-      and (old sitting).may_undo())
-    or (command.parse(line, (old sitting).game.season is not none) returns :act(action)
-      and game.is_allowed(old sitting.game, action))
+    or (command.parse(line, (old sitting).game.season is not none) returns order
+      and may_change(old sitting, order))
 
-  if line.is_blank() { return prompt(sitting.game) }
+  if line.is_blank() { return overview.prompt(sitting.game) }
   reply = {
     try obey(edit sitting, command.parse(line, sitting.game.season is not none))
   } catch e {
@@ -39,10 +38,19 @@ pub fn respond(edit sitting: Sitting, line: Str) -> Text? {
     })
   }
 
-  reply + prompt(sitting.game)
+  reply + overview.prompt(sitting.game)
 }
 
-fn obey(edit sitting: Sitting, order: command.Command) -> Text? {
+// Whether the order is a move or an undo that's allowed.
+spec fn may_change(sitting: Sitting, order: Command) -> Bool {
+  match order {
+    :act(action) => game.is_allowed(sitting.game, action)
+    :undo => sitting.may_undo()
+    :list | :hint | :sum_up | :concessions | :figs | :help | :quit => false
+  }
+}
+
+fn obey(edit sitting: Sitting, order: Command) -> Text? {
   match order {
     :act(action) => {
       happenings = sitting.play(action)
@@ -50,68 +58,14 @@ fn obey(edit sitting: Sitting, order: command.Command) -> Text? {
     }
     :undo => {
       sitting.undo()
-      "The sloth wasn't listening anyway. Your last move is taken back.\n"
-        + sloth.brief(sitting.game.court)
+      narrator.taken_back(sitting.game)
     }
-    :list => narrator.reports(sitting.game)
+    :list => overview.reports(sitting.game)
     :hint => hints.suggestions(sitting.game.court, sitting.game.reports_of(:capuchins))
-    :sum_up => summary(sitting.game)
-    :concessions => concessions(sitting.game)
+    :sum_up => sloth.summary(sitting.game.court)
+    :concessions => overview.concessions(sitting.game)
     :figs => harvest.all_crops(sitting.game.season else panic("it's only a command in a season"))
     :help => help.page(sitting.game)
     :quit => none
   }
-}
-
-// Reminds a returning player of how things stand.
-pub fn recap(current: Game) -> Text {
-  "{narrator.heading(current)}{narrator.reports(current)}\n{summary(current)}{prompt(current)}"
-}
-
-// Says what the player can do now, as a whole line. In a season, the figs come before it.
-pub fn prompt(current: Game) -> Text {
-  figs = current.season else return next_step(current)
-  harvest.score(figs, current.court)
-    + if figs.is_over() {
-      "-- The season is over. {harvest.outcome(figs)} Type quit.\n"
-    } else {
-      next_step(current)
-    }
-}
-
-fn next_step(current: Game) -> Text {
-  if current.court.ruling is not none { return "-- Type next for another dawn, or quit.\n" }
-  yours = current.court.breath_of(:capuchins)
-  his = current.court.breath_of(:howlers)
-  choices = if yours > 0 {
-    "Claim, attack, concede, share or rest."
-  } else {
-    "Concede, share or rest."
-  }
-
-  "-- You have {yours.with_noun("breath", "breaths")}, and he has {his}. {choices}\n"
-}
-
-fn summary(current: Game) -> Text {
-  court = current.court
-  conclusion = if court.ruling is none { sloth.brief(court) } else { sloth.ruling(court) }
-  sloth.in_full(court) + conclusion + sloth.tally(court)
-}
-
-fn concessions(current: Game) -> Text {
-  if current.court.concessions.is_empty() { return "Nobody has conceded anything yet.\n" }
-  var text = ""
-  for concession in current.court.concessions {
-    who = if concession.troop == :howlers { "he" } else { "you" }
-    event = concession.event
-    day = prose.past_day(event.day, today: current.court.morning())
-    text.add(
-      paragraph(
-        "{who} gave up saying that on {day} {prose.deed_text(event, none)}.",
-        "Morning {concession.morning}: ",
-      )
-    )
-  }
-
-  text
 }

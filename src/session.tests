@@ -1,9 +1,11 @@
 import random
 import ./driver { begin, enter, reply }
 import ./player
+import ./wording/overview { prompt }
+import ./wording/prose { letter_name, weekday }
 
 fn any_line(edit rng: random.Rng) -> Text {
-  letter = prose.letter_name(rng.below(7))
+  letter = letter_name(rng.below(7))
   number = rng.below(14)
   match rng.below(13) {
     0 => "claim {number}"
@@ -133,12 +135,12 @@ fn day_meant(entry: Str, today: Int) -> Int {
   words = (entry.cut_text(" that on ").1 else panic("it names a day")).words().list()
   if words is [name, count, "days", "ago,", ..] {
     age = count.to_int() else panic("it's a number")
-    expect age >= 7 and name == "{prose.weekday(today - age)},"
+    expect age >= 7 and name == "{weekday(today - age)},"
     return today - age
   }
 
   week = List.filled_by(7, age => today - age)
-  week.first_where(day => prose.weekday(day) == words[0]) else panic("it's a weekday")
+  week.first_where(day => weekday(day) == words[0]) else panic("it's a weekday")
 }
 
 // Reads the concessions after every move of a random game, and returns the last reading.

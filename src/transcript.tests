@@ -8,7 +8,7 @@ import ./history { Report, Troop }
 import ./listener { Listener }
 import ./plain
 import ./player
-import ./session
+import ./wording/overview
 import ./wording/prose { capitalized, letter_name, listed, weekday }
 
 // Expects the text to have each of these passages in turn, however its lines are broken, and to end
@@ -319,7 +319,7 @@ fn read_game(seed: Int, actions: Int) -> Text {
     conclusion = if is_over { ruling(heard, current.court.is_truce) } else { brief(heard) }
     summary = "{in_full(heard)}{conclusion} {tally(heard)} {prompt(heard, current)}"
     expect_passages(reply(edit sitting, "sloth"), [summary])
-    expect_passages(session.recap(current), [summary])
+    expect_passages(overview.recap(current), [summary])
   }
 
   transcript.words().list().join(" ")

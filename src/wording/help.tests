@@ -1,6 +1,6 @@
 import ../command
 import ../driver { begin, reply }
-import ../session { prompt }
+import ./overview { prompt }
 
 test "each command in the help is understood as what it says" {
   entries = common_help.cut_text("\n\n").0.lines().filter(line => not line.starts_with(" "))

@@ -4,6 +4,7 @@ import ../fates { Change }
 import ../game { Game, Happening }
 import ../history { Angle, Report, Troop }
 import ./harvest
+import ./overview
 import ./prose { capitalized, claim_name, letter_name, one_of, paragraph, weekday }
 import ./sloth
 
@@ -27,6 +28,14 @@ pub fn narrate(current: Game, happenings: [Happening]) -> Text {
   text
 }
 
+pub fn taken_back(current: Game) -> Text {
+  "The sloth wasn't listening anyway. Your last move is taken back.\n" + sloth.brief(current.court)
+}
+
+pub fn farewell(current: Game) -> Text {
+  "The sloth is already asleep. This was history {current.seed}.\n"
+}
+
 const scenes = [
   "Mist lifts off the canopy. Something very loud clears its throat.",
   "Rain drips from leaf to leaf. The sloth opens one eye.",
@@ -41,38 +50,9 @@ const silences = [
   "The howler grumbles, but has nothing to add.",
 ]
 
-pub fn heading(current: Game) -> Text {
-  morning = current.court.morning()
-  "=== Morning {morning}, {weekday(morning)} ===\n"
-}
-
 fn dawn(current: Game) -> Text {
-  "{heading(current)}{one_of(scenes, current.court.morning() - 1)}\n\n{reports(current)}\n"
-}
-
-// Lists the player's reports by number.
-pub fn reports(current: Game) -> Text {
-  var text = "What your troop has been told (* is a title to the tree):\n"
-  for at, report in current.reports_of(:capuchins) {
-    label = "{"{at + 1}".pad_start(3)}{if report.is_title() { "*" } else { " " }} "
-    text.add(paragraph("{prose.noted(report)} {record_of(current, report)}", label))
-  }
-
-  text
-}
-
-fn record_of(current: Game, report: Report) -> Text {
-  if current.court.claims.first_where(made => made.report == report) is some(made) {
-    return "[said as {letter_name(made.letter)}]"
-  }
-
-  if current.court.concession_of(report) is some(concession) {
-    lead = if concession.event == report.event { "" } else { "rests on what you " }
-    return "[{lead}CONCEDED on {weekday(concession.morning)}]"
-  }
-
-  memory = current.memory_of(report) else return ""
-  "[{sloth.fate_name(memory.fate)} on {weekday(memory.morning)}]"
+  scene = one_of(scenes, current.court.morning() - 1)
+  "{overview.heading(current)}{scene}\n\n{overview.reports(current)}\n"
 }
 
 fn speech(troop: Troop, words: Str) -> Text {

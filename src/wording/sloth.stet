@@ -13,6 +13,12 @@ pub table fate_name(fate: Fate) -> Str {
 
 pub fn says(words: Str) -> Text { paragraph(words, "Sloth:   ") }
 
+// Sums up at length, for a player who asks or who comes back to a saved game.
+pub fn summary(court: Debate) -> Text {
+  conclusion = if court.ruling is none { brief(court) } else { ruling(court) }
+  in_full(court) + conclusion + tally(court)
+}
+
 // Sums up in a few sentences.
 pub fn brief(court: Debate) -> Text {
   statuses = court.statuses()
