@@ -6,79 +6,79 @@ const our_repayment = ours(:repaid(:howlers), :coati)
 const our_visit = ours(:visit(:capuchins), :macaw)
 
 fn opened() -> Debate {
-  var debate = Debate.new()
-  debate.make_claim(their_favor, none)
-  debate
+  var court = Debate.new()
+  court.make_claim(their_favor, none)
+  court
 }
 
 test "the tree follows the standing titles" {
-  var debate = opened()
-  expect debate.verdict() == :won(:howlers)
-  debate.make_claim(our_visit, none)
-  expect debate.verdict() == :sharing
-  debate.make_claim(our_repayment, 0)
-  expect debate.verdict() == :won(:capuchins)
-  debate.make_claim(theirs(:bare, :iguana), 1)
-  expect debate.verdict() == :sharing
-  debate.make_claim(theirs(:cheated(:howlers), :iguana), 2)
-  expect debate.verdict() == :won(:howlers)
-  expect debate.fates() == [:rescued, :knocked_down, :knocked_down, :stands, :stands]
+  var court = opened()
+  expect court.verdict() == :won(:howlers)
+  court.make_claim(our_visit, none)
+  expect court.verdict() == :sharing
+  court.make_claim(our_repayment, 0)
+  expect court.verdict() == :won(:capuchins)
+  court.make_claim(theirs(:bare, :iguana), 1)
+  expect court.verdict() == :sharing
+  court.make_claim(theirs(:cheated(:howlers), :iguana), 2)
+  expect court.verdict() == :won(:howlers)
+  expect court.fates() == [:rescued, :knocked_down, :knocked_down, :stands, :stands]
 }
 
 test "an undecided title wins nothing" {
-  var debate = opened()
-  debate.make_claim(ours(:away(:howlers), :coati), 0)
-  expect debate.statuses() == [:undecided, :undecided]
-  expect debate.verdict() == :sharing
-  expect debate.claims.all(made => not made.has_fallen)
+  var court = opened()
+  court.make_claim(ours(:away(:howlers), :coati), 0)
+  expect court.statuses() == [:undecided, :undecided]
+  expect court.verdict() == :sharing
+  expect court.claims.all(made => not made.has_fallen)
 }
 
 test "calling a witness a liar knocks down your own claims too, until you concede it" {
-  var debate = opened()
-  debate.make_claim(ours(:visit(:capuchins), :toucan), none)
-  debate.make_claim(ours(:lied(:toucan), :coati), 0)
-  expect debate.statuses() == [:knocked_down, :knocked_down, :stands]
-  _ = debate.concede(:capuchins, 2)
-  expect debate.statuses() == [:stands, :stands]
+  var court = opened()
+  court.make_claim(ours(:visit(:capuchins), :toucan), none)
+  court.make_claim(ours(:lied(:toucan), :coati), 0)
+  expect court.statuses() == [:knocked_down, :knocked_down, :stands]
+  _ = court.concede(:capuchins, 2)
+  expect court.statuses() == [:stands, :stands]
 }
 
 test "a claim has to fit its purpose" {
-  var debate = opened()
-  debate.make_claim(our_visit, none)
-  expect debate.refusal(our_visit, none) == :already_said(1)
-  expect debate.refusal(our_repayment, none) == :not_a_title
-  expect debate.refusal(our_repayment, 2) == :no_such_claim(2)
-  expect debate.refusal(ours(:bare, :coati), 1) == :own_claim(1)
-  expect debate.refusal(ours(:bare, :coati), 0) == :beside_the_point(0)
-  expect debate.refusal(ours(:away(:howlers), :coati, :heard), 0) == :too_weak(0)
-  expect debate.concede(:capuchins, 0) fails :other_troops_claim(0)
-  expect debate.concede(:capuchins, 2) fails :no_such_claim(2)
+  var court = opened()
+  court.make_claim(our_visit, none)
+  expect court.refusal(our_visit, none) == :already_said(1)
+  expect court.refusal(our_repayment, none) == :not_a_title
+  expect court.refusal(our_repayment, 2) == :no_such_claim(2)
+  expect court.refusal(ours(:bare, :coati), 1) == :own_claim(1)
+  expect court.refusal(ours(:bare, :coati), 0) == :beside_the_point(0)
+  expect court.refusal(ours(:away(:howlers), :coati, :heard), 0) == :too_weak(0)
+  expect court.concede(:capuchins, 0) fails :other_troops_claim(0)
+  expect court.concede(:capuchins, 2) fails :no_such_claim(2)
 }
 
 test "conceding gives a breath back, and its letter isn't used again" {
-  var debate = opened()
+  var court = opened()
   for day in 0..breaths {
-    debate.make_claim(ours(:favor(:capuchins), :coati, day: -day), none)
+    court.make_claim(ours(:favor(:capuchins), :coati, day: -day), none)
   }
 
-  expect debate.make_claim(our_visit, none) fails :out_of_breath
-  _ = debate.concede(:capuchins, 1)
-  debate.make_claim(our_visit, none)
-  expect debate.claims.map(made => made.letter) == [0, 2, 3, 4, 5]
+  expect court.make_claim(our_visit, none) fails :out_of_breath
+  _ = court.concede(:capuchins, 1)
+  court.make_claim(our_visit, none)
+  expect court.claims.map(made => made.letter) == [0, 2, 3, 4, 5]
 }
 
 test "what's conceded can't be used on any later morning, even with another witness" {
   troop = each(Troop.all)
   title = Report { ..ours(:visit(troop), :toucan), troop }
-  var debate = Debate.new()
-  debate.make_claim(title, none)
-  _ = debate.concede(troop, 0)
+  var court = Debate.new()
+  court.make_claim(title, none)
+  _ = court.concede(troop, 0)
   concession = Concession { troop, event: title.event, morning: 1 }
   for _ in 0..3 {
-    expect debate.refusal(title, none) == :conceded(concession)
-    expect debate.refusal(Report { ..title, witness: :macaw }, none) == :conceded(concession)
-    debate.close()
-    debate.next_morning()
+    expect court.refusal(title, none) == :conceded(concession)
+    expect court.refusal(Report { ..title, witness: :macaw }, none) == :conceded(concession)
+    court.close()
+    court.next_morning()
   }
 }
 
@@ -109,12 +109,12 @@ test "a sequel that was told before the concession is kept for that morning, and
 }
 
 test "nothing is claimed or conceded after the ruling" {
-  var debate = opened()
-  debate.close()
-  expect debate.make_claim(our_visit, none) fails :morning_over
-  expect debate.concede(:howlers, 0) fails :morning_over
-  debate.next_morning()
-  expect debate == Debate { earlier: [:won(:howlers)] }
+  var court = opened()
+  court.close()
+  expect court.make_claim(our_visit, none) fails :morning_over
+  expect court.concede(:howlers, 0) fails :morning_over
+  court.next_morning()
+  expect court == Debate { earlier: [:won(:howlers)] }
 }
 
 test "a debate isn't sound if its ruling, letters, breath or days couldn't have come from play" {

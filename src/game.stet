@@ -6,7 +6,7 @@ import ./fates { Change }
 import ./history { Event, Report, Troop }
 import ./memory { Memory, fallen_events, known_at_dawn, remember }
 import ./rival
-import ./season { Figs, Season }
+import ./season { Figs, Season, can_ask, crops, figs_left, is_due, keeps_payments }
 
 // These parts are only for the prover.
 part game/rules, game/resting, game/alike
@@ -25,12 +25,12 @@ pub type Game {
     if debate.is_within_breath(old @court) { debate.is_within_breath(@court) }
   }
   // Each morning that has ended has been paid once, and no other has. There's no eighth.
-  claim if @season is some(figs) {
-    @court.earlier.size < season.crops.size
-      and figs.divisions.size == @court.earlier.size + if @court.ruling is none { 0 } else { 1 }
+  claim if @season is some(season) {
+    @court.earlier.size < crops.size
+      and season.divisions.size == @court.earlier.size + if @court.ruling is none { 0 } else { 1 }
   }
   // A morning's figs never change once it has been paid.
-  claim every method { season.keeps_payments(old @season, @season) }
+  claim every method { keeps_payments(old @season, @season) }
 
 pub Game is Json { is_saved = true }
 
@@ -82,7 +82,7 @@ pub fn Game.is_sound(self) -> Bool {
     and (@season?.fits(@court) else true)
 }
 
-pub fn Game.is_season_over(self) -> Bool { @season is some(figs) and figs.is_over() }
+pub fn Game.is_season_over(self) -> Bool { @season is some(season) and season.is_over() }
 
 // Returns how this report fared the last time that it was told, before this morning.
 pub fn Game.memory_of(self, report: Report) -> Memory? {
@@ -152,8 +152,8 @@ fn Game.offer_truce(edit self) -> Happening {
 fn Game.ask_for_figs(edit self, asked: Int) -> Happening {
   if @season is none { fail Mistake.not_a_season }
   @court.check_open()
-  left = season.figs_left(@court)
-  if not season.can_ask(asked, left) { fail Mistake.lopsided_offer }
+  left = figs_left(@court)
+  if not can_ask(asked, left) { fail Mistake.lopsided_offer }
 
   price = rival.price(@court, @howlers_move(), left)
   is_accepted = left - asked >= price
@@ -277,9 +277,9 @@ type Ending = ruling | truce | bargain(asked: Figs)
 
 // Ends the dispute and, in a season, divides the morning's crop.
 fn Game.end_morning(edit self, ending: Ending) {
-  claim if @season is some(figs) {
-    figs.divisions.last() is some(eaten)
-      and season.is_due(eaten, @court, if ending is :bargain(asked) { asked } else { none })
+  claim if @season is some(season) {
+    season.divisions.last() is some(eaten)
+      and is_due(eaten, @court, if ending is :bargain(asked) { asked } else { none })
   }
 
   match ending {
@@ -287,8 +287,8 @@ fn Game.end_morning(edit self, ending: Ending) {
     :truce | :bargain(_) => @court.agree_to_share()
   }
 
-  if edit @season is some(figs) {
-    figs.divide(@court, if ending is :bargain(asked) { asked } else { none })
+  if edit @season is some(season) {
+    season.divide(@court, if ending is :bargain(asked) { asked } else { none })
   }
 }
 

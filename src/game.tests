@@ -3,6 +3,7 @@ import ./listener { Listener }
 import ./plain
 import ./player { any_action, open_moves }
 import ./samples { ours, theirs }
+import ./season { Division }
 
 // Plays a game at random, with a listener who checks each move.
 fn listen_to_game(seed: Int, actions: Int) -> Listener {
@@ -205,16 +206,16 @@ test "a season pays each of its seven mornings, and has no eighth" (seed: Int) {
   }
 
   expect game.play(:next_morning) fails Mistake.season_over
-  expect game.season is some(figs)
-    and figs.divisions.map(eaten => Int(eaten.howlers)) == [15, 19, 23, 31, 27, 23, 15]
-    and figs.figs_of(:capuchins) == 0
+  expect game.season is some(season)
+    and season.divisions.map(eaten => Int(eaten.howlers)) == [15, 19, 23, 31, 27, 23, 15]
+    and season.figs_of(:capuchins) == 0
 }
 
 test "sharing halves what's left, whether it's ruled or agreed" {
   var game = Game { ..level_game(), season: Season.new() }
   _ = game.play(each(Action.rest, :offer_truce))
-  expect game.season is some(figs)
-    and figs.divisions == [season.Division { capuchins: 7, howlers: 7, bats: 2, sloth: 0 }]
+  expect game.season is some(season)
+    and season.divisions == [Division { capuchins: 7, howlers: 7, bats: 2, sloth: 0 }]
 }
 
 test "his price goes by the verdict after his next move, and an offer below it changes nothing" {
@@ -233,9 +234,9 @@ test "his price goes by the verdict after his next move, and an offer below it c
   expect game == before
 
   expect game.play(:ask_for_figs(left - price)) == [:bargained(left - price, left, price, true)]
-  expect game.season is some(figs)
-    and figs.figs_of(:capuchins) == left - price
-    and figs.figs_of(:howlers) == price
+  expect game.season is some(season)
+    and season.figs_of(:capuchins) == left - price
+    and season.figs_of(:howlers) == price
   expect game.court.ruling == :sharing and game.court.concessions.is_empty() and game.is_sound()
   _ = game.play(:next_morning)
   expect not game.memories.any(memory => memory.is_spent) and game.is_sound()

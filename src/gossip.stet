@@ -2,7 +2,8 @@
 import random
 import ./history { Deed, Event, Evidence, Report, Troop, Witness }
 
-// The forest remembers less than a week, so a weekday's name is never ambiguous.
+// Reports and memories fade within a week, so a weekday is enough to date them. Concessions never
+// fade, which is why their list uses `prose.past_day`.
 pub const days_remembered = 6
 
 // What a troop knows is topped up to these numbers. Conceded reports count toward them until they
@@ -16,7 +17,7 @@ pub const usable_titles = 2
 // However much it already knows, a troop listens for this many new answers each night.
 const fresh_answers = 2
 
-// What earlier mornings have used up. A spent event is a title that has been paid in figs.
+// What earlier mornings have used up. A spent event is a title that stood at a ruling.
 pub data UsedUp { conceded: List<Event> = [], spent: List<Event> = [] }
 
 type Night { today: Int, used_up: UsedUp, reports: List<Report>, rng: random.Rng }

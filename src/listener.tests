@@ -8,7 +8,7 @@ import ./plain { Reply }
 pub data Listener {
   said: List<Claim> = [],
   conceded: List<(Troop, Event)> = [],
-  paid: List<Event> = [],
+  spent: List<Event> = [],
   fell: List<Letter> = [],
   verdicts: List<Verdict> = [],
   memories: List<Memory> = [],  // It forgets nothing, unlike the game.
@@ -39,7 +39,7 @@ pub fn Listener.hear(edit self, happening: Happening) {
     }
     :claimed(made, target, _) => {
       report = made.report
-      expect not @has_conceded(report) and not @paid.has(report.event)
+      expect not @has_conceded(report) and not @spent.has(report.event)
       expect if target is some(opposed) {
         report.attacks(opposed.report) and opposed.report.troop != report.troop
       } else {
@@ -71,7 +71,7 @@ fn Listener.end_morning(edit self, verdict: Verdict, spends_titles: Bool) {
   for at, fate in @fates() {
     report = @said[at].report
     is_spent = spends_titles and report.is_title() and fate is :stands | :rescued
-    if is_spent { @paid.push(report.event) }
+    if is_spent { @spent.push(report.event) }
     @memories.push(Memory { report, morning: @verdicts.size, fate, is_spent })
   }
 }

@@ -47,7 +47,7 @@ fn is_support(report: Report, said: [Report]) -> Bool {
 }
 
 // Whether the report attacks the support at this position and lowers it, and leaves him better off.
-// It's only for claims, which check `answers` against it.
+// The game never calls it. The prover checks `answers` against it, so keep the two apart.
 fn works(court: Debate, report: Report, at: Int) -> Bool {
   said = court.reports()
   extended = court.reports_with(report)
@@ -123,7 +123,8 @@ fn best_title(court: Debate, sayable: [Report], fell_before: [Event]) -> Report?
   })
 }
 
-// It's only for claims.
+// Whether the claim at this position is his, and is knocked down. Only the prover uses it, to check
+// what he concedes.
 fn is_his_fallen(court: Debate, at: Int) -> Bool {
   court.claims[at].report.troop == :howlers and court.statuses()[at] == :knocked_down
 }

@@ -19,15 +19,15 @@ test "the bats take a fig for each claim until the tree is bare, and give none b
   }
 
   court.close()
-  var figs = Season.new()
-  figs.divide(court)
-  expect figs.divisions == [Division { capuchins: 0, howlers: 0, bats: 16, sloth: 0 }]
+  var season = Season.new()
+  season.divide(court)
+  expect season.divisions == [Division { capuchins: 0, howlers: 0, bats: 16, sloth: 0 }]
   court.next_morning()
   expect figs_left(court) == 20
 }
 
 test "a troop lasts on 48 figs, and not on 47" {
-  figs = Season {
+  season = Season {
     divisions: [
       Division { capuchins: 8, howlers: 7, bats: 1, sloth: 0 },
       Division { capuchins: 19, howlers: 0, bats: 1, sloth: 0 },
@@ -37,6 +37,6 @@ test "a troop lasts on 48 figs, and not on 47" {
     ],
   }
 
-  expect figs.figs_of(:capuchins) == 48 and figs.will_last(:capuchins)
-  expect figs.figs_of(:howlers) == 47 and not figs.will_last(:howlers)
+  expect season.figs_of(:capuchins) == 48 and season.will_last(:capuchins)
+  expect season.figs_of(:howlers) == 47 and not season.will_last(:howlers)
 }

@@ -76,8 +76,8 @@ pub fn Sitting.undo(edit self) {
   @before_move = none
 }
 
-// Makes a move and then asks to take it back. It's only for its claim: the undo is refused just if
-// the move ended the morning or brought a concession, and otherwise the whole game is as it was.
+// Makes a move and then asks to take it back. It's only here to prove that the undo is refused just
+// if the move ended the morning or brought a concession, and otherwise the whole game is as it was.
 pub fn leaves_no_trace(take sitting: Sitting, action: Action) -> Bool {
   require action != :next_morning
   claim result

@@ -11,7 +11,7 @@ pub spec fn is_allowed(game: Game, action: Action) -> Bool {
     :ask_for_figs(asked) => game.season is not none
       and game.court.ruling is none
       and asked >= 1
-      and season.figs_left(game.court) - asked >= 1
+      and figs_left(game.court) - asked >= 1
     :next_morning => game.court.ruling is not none and not game.is_season_over()
   }
 }
@@ -62,9 +62,9 @@ spec fn rules_on_what_stands(action: Action, happenings: [Happening], court: Deb
 
 // A move that ends a season's morning divides its crop by the verdict, or as was offered.
 spec fn pays_what_is_due(action: Action, now: Game) -> Bool {
-  if now.court.ruling is not none and now.season is some(figs) {
-    figs.divisions.last() is some(eaten)
-      and season.is_due(eaten, now.court, if action is :ask_for_figs(asked) { asked } else { none })
+  if now.court.ruling is not none and now.season is some(season) {
+    season.divisions.last() is some(eaten)
+      and is_due(eaten, now.court, if action is :ask_for_figs(asked) { asked } else { none })
   }
 }
 
@@ -84,7 +84,7 @@ spec fn answers_by_price(
   before: Game,
   now: Game,
 ) -> Bool {
-  left = season.figs_left(before.court)
+  left = figs_left(before.court)
   if rival.meets_price(left - asked, left, foreseen) {
     happenings is [:bargained(_, _, _, true)]
       and now.court.is_truce

@@ -196,5 +196,5 @@ fn closing(current: Game) -> Text {
     + sloth.ruling(court)
     + sloth.hindsight(current.verdict_if_all_told())
     + sloth.tally(court)
-    + if current.season is some(figs) { harvest.crop(figs, court.morning()) } else { "" }
+    + if current.season is some(season) { harvest.crop(season, court.morning()) } else { "" }
 }

@@ -42,10 +42,10 @@ pub fn recap(current: Game) -> Text {
 
 // Says what the player can do now, as a whole line. In a season, the figs come before it.
 pub fn prompt(current: Game) -> Text {
-  figs = current.season else return next_step(current)
-  harvest.score(figs, current.court)
-    + if figs.is_over() {
-      "-- The season is over. {harvest.outcome(figs)} Type quit.\n"
+  season = current.season else return next_step(current)
+  harvest.score(season, current.court)
+    + if season.is_over() {
+      "-- The season is over. {harvest.outcome(season)} Type quit.\n"
     } else {
       next_step(current)
     }

@@ -80,7 +80,7 @@ fn pronouns(troop: Troop, speaker: Troop?) -> Pronouns {
   Pronouns { subject: "you", object: "you", possessive: "your" }
 }
 
-const rescues = ["an eagle", "an ocelot", "a boa", "army ants", "a flood"]
+const dangers = ["an eagle", "an ocelot", "a boa", "army ants", "a flood"]
 const far_places = ["the salt lick", "the waterfall", "the far ridge"]
 const bribes = ["beetles", "honey", "mangoes", "grubs"]
 
@@ -92,7 +92,7 @@ pub fn deed_text(event: Event, speaker: Troop?) -> Text {
     :visit(troop) => "{pronouns(troop, speaker).subject} made the first visit to the tree"
     :favor(troop) => {
       (doer, other) = both(troop, speaker)
-      danger = one_of(rescues, day.floor_mod(rescues.size) + Int(troop))
+      danger = one_of(dangers, day.floor_mod(dangers.size) + Int(troop))
       "{doer.subject} did {other.object} a favor by warning of {danger}"
     }
     :promise(troop) => {
