@@ -12,23 +12,25 @@ const fillers = ["with", "using", "on"]
 
 pub fn parse(line: Str, is_season: Bool = false) -> Command {
   lowered = line.lower_ascii()
-  words = lowered.words().filter(word => not fillers.has(word))
+  var words = lowered.words().list()
+  is_one_word = words.size == 1
+  words.retain(word => not fillers.has(word))
   [verb, ..] = words else fail Unclear.unknown
   operands = words[1..]
   match verb {
     "claim" => :act(parse_title(operands) else fail Unclear.usage("claim 3"))
     "attack" => :act(parse_attack(operands) else fail Unclear.usage("attack A with 3"))
     "concede" => :act(parse_concession(operands) else fail Unclear.usage("concede B"))
-    // Nothing may follow it, not even a filler.
-    "undo" => if lowered.words().count() == 1 { :undo } else { fail Unclear.usage("undo") }
+    // Unlike the other commands, it allows no filler.
+    "undo" => if is_one_word { :undo } else { fail Unclear.usage("undo") }
     "share" if is_season and not operands.is_empty() =>
       :act(parse_offer(operands) else fail Unclear.usage("share 5"))
-    else => {
-      command = single_word(verb, is_season)
-        else return :act(parse_title(words) else parse_attack(words) else fail Unclear.unknown)
-      if not operands.is_empty() { fail Unclear.usage(verb) }
+    _ if single_word(verb, is_season) is some(command) => if operands.is_empty() {
       command
+    } else {
+      fail Unclear.usage(verb)
     }
+    else => :act(parse_shorthand(words) else fail Unclear.unknown)
   }
 }
 
@@ -46,6 +48,11 @@ fn single_word(word: Str, is_season: Bool) -> Command? {
     "quit" | "exit" => :quit
     else => none
   }
+}
+
+// A claim can leave out its verb: `3` is a title, and `a 3` is an attack.
+fn parse_shorthand(words: [Str]) -> Action? {
+  if words.size == 1 { parse_title(words) } else { parse_attack(words) }
 }
 
 fn parse_title(words: [Str]) -> Action? {

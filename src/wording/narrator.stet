@@ -62,23 +62,34 @@ fn speech(troop: Troop, words: Str) -> Text {
 fn stage_note(words: Str) -> Text { paragraph("[{words}]", "         ") }
 
 fn claimed(current: Game, made: Claim, target: Claim?, changes: [Change]) -> Text {
-  report = made.report
-  variation = made.letter / 2 + current.court.morning()
-  title = "is {prose.owner(report.troop)} title to the tree"
-  (lead, purpose) = if target is some(opposed) {
-    angle = report.angle_on(opposed.report) else panic("a claim attacks its target")
-    jeer = if report.troop == :howlers { taunt(current, opposed, changes) } else { "" }
-    attack = "attacks the {angle.name} of {claim_name(opposed)}"
-    (
-      "{jeer} {objection(angle, opposed.report, variation)}",
-      if report.is_title() { "{title}, and {attack}" } else { attack },
-    )
-  } else {
-    (boast(made, variation), title)
-  }
+  words = "{lead_in(current, made, target, changes)} {prose.spoken(made.report)}"
+  note = "{letter_name(made.letter)} {purpose(made.report, target)}.{effects(changes)}"
+  speech(made.report.troop, words) + stage_note(note)
+}
 
-  speech(report.troop, "{lead} {prose.spoken(report)}")
-    + stage_note("{letter_name(made.letter)} {purpose}.{effects(changes)}")
+// Returns what's said before the report itself. Only the howler taunts.
+fn lead_in(current: Game, made: Claim, target: Claim?, changes: [Change]) -> Text {
+  // The troops mostly take turns, so each gets every other letter. Without the halving, a troop
+  // that has two phrases to choose from would use the same one all morning.
+  variation = made.letter / 2 + current.court.morning()
+  opposed = target else return boast(made, variation)
+  protest = objection(angle_of(made.report, opposed), opposed.report, variation)
+  match made.report.troop {
+    :capuchins => protest
+    :howlers => "{taunt(current, opposed, changes)} {protest}"
+  }
+}
+
+// Says what a claim is, for the note under it. A title is called one however it was told.
+fn purpose(report: Report, target: Claim?) -> Text {
+  title = "is {prose.owner(report.troop)} title to the tree"
+  opposed = target else return title
+  attack = "attacks the {angle_of(report, opposed).name} of {claim_name(opposed)}"
+  if report.is_title() { "{title}, and {attack}" } else { attack }
+}
+
+fn angle_of(report: Report, target: Claim) -> Angle {
+  report.angle_on(target.report) else panic("a claim attacks its target")
 }
 
 fn boast(made: Claim, variation: Int) -> Text {
