@@ -86,7 +86,8 @@ fn Event.discredits(self, report: Report) -> Bool {
   }
 }
 
-// Returns the deed that this one is the sequel to.
+// Returns the deed that this one is the sequel to. If a story gets a fourth deed, `Event.rests_on`
+// has to look further back.
 fn Deed.follows(self) -> Deed? {
   match self {
     :repaid(troop) => :favor(troop)
@@ -108,6 +109,7 @@ fn Event.voids(self, other: Event) -> Bool {
 // Whether telling this event takes the other for granted, as "the nuts that repaid our favor were
 // wormy" does both the repayment and the favor. An event rests on itself too.
 pub fn Event.rests_on(self, other: Event) -> Bool {
+  // Two steps back are enough, since no story in `Deed.follows` has more than three deeds.
   @day == other.day
     and (@deed == other.deed
       or (@deed.follows() is some(earlier)

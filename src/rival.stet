@@ -24,6 +24,13 @@ table footing(status: Status) -> Int {
   :knocked_down => 0
 }
 
+// A dispute has at most eight claims, each with a footing from 0 to 2. So those that aren't titles
+// can shift its worth by at most 16, and a title's weight only has to be more than that.
+const title_weight = 20
+
+// In the same way, eight titles can shift it by at most 320, which is less than this.
+const verdict_weight = 1000
+
 // How well a dispute is going for him. The verdict comes first, then titles, then the other claims.
 fn worth(reports: [Report]) -> Int {
   // In a dispute that both have the breath for, the claims can't outweigh the verdict.
@@ -31,9 +38,9 @@ fn worth(reports: [Report]) -> Int {
     -500 < result - 1000 * worth_of_verdict(debate.verdict_on(reports)) < 500
   }
 
-  var total = 1000 * worth_of_verdict(debate.verdict_on(reports))
+  var total = verdict_weight * worth_of_verdict(debate.verdict_on(reports))
   for at, status in debate.judge(reports) {
-    points = footing(status) * if reports[at].is_title() { 20 } else { 1 }
+    points = footing(status) * if reports[at].is_title() { title_weight } else { 1 }
     total += if reports[at].troop == :howlers { points } else { -points }
   }
 

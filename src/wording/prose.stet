@@ -84,6 +84,12 @@ const dangers = ["an eagle", "an ocelot", "a boa", "army ants", "a flood"]
 const far_places = ["the salt lick", "the waterfall", "the far ridge"]
 const bribes = ["beetles", "honey", "mangoes", "grubs"]
 
+// Picks a detail that's the same whenever a deed is told, and differs between the troops. A day can
+// be any Int, so its remainder is taken first, or adding the troop could overflow.
+fn detail(choices: [Str], day: Int, troop: Troop) -> Text {
+  one_of(choices, day.floor_mod(choices.size) + Int(troop))
+}
+
 // Says what happened. A deed and its answers share a word, such as "favor", "promise" or "bribe",
 // so that the player can tell which answers which.
 pub fn deed_text(event: Event, speaker: Troop?) -> Text {
@@ -92,7 +98,7 @@ pub fn deed_text(event: Event, speaker: Troop?) -> Text {
     :visit(troop) => "{pronouns(troop, speaker).subject} made the first visit to the tree"
     :favor(troop) => {
       (doer, other) = both(troop, speaker)
-      danger = one_of(dangers, day.floor_mod(dangers.size) + Int(troop))
+      danger = detail(dangers, day, troop)
       "{doer.subject} did {other.object} a favor by warning of {danger}"
     }
     :promise(troop) => {
@@ -100,7 +106,7 @@ pub fn deed_text(event: Event, speaker: Troop?) -> Text {
       "{other.subject} promised {owed.object} the tree"
     }
     :away(troop) => {
-      place = one_of(far_places, day.floor_mod(far_places.size) + Int(troop))
+      place = detail(far_places, day, troop)
       "{pronouns(troop, speaker).subject} were away all day, alone at {place}"
     }
     :nearby(troop) => "{pronouns(troop, speaker).subject} weren't away, but near the tree"
