@@ -6,7 +6,7 @@ import ./refusals
 
 // Lists what the player could say, given the breath for it. `reports` are in their numbered order.
 pub fn suggestions(court: Debate, reports: [Report]) -> Text {
-  if court.ruling is not none { return paragraph(refusals.explain_refusal(:morning_over)) }
+  if court.ruling is not none { return "{refusals.already_ruled}\n" }
   var text = ""
   for at, status in court.statuses() {
     made = court.claims[at]

@@ -5,6 +5,8 @@ import ../game { Mistake }
 import ../sitting { UndoRefusal }
 import ./prose { letter_name, weekday }
 
+pub const already_ruled = "The sloth has ruled on this morning."
+
 pub fn explain_unclear(unclear: Unclear) -> Text {
   match unclear {
     :unknown => "The sloth blinks slowly. Type `help` to see what you can say."
@@ -14,7 +16,7 @@ pub fn explain_unclear(unclear: Unclear) -> Text {
 
 pub fn explain_refusal(refusal: Refusal) -> Text {
   match refusal {
-    :morning_over => "The sloth has ruled on this morning."
+    :morning_over => already_ruled
     :conceded(concession) =>
       "The howler hoots. You conceded that on {weekday(concession.morning)}, and can't rely on it."
     :rests_on_conceded(concession) => "The howler hoots. That rests on something that you conceded on {weekday(concession.morning)}."
