@@ -40,6 +40,13 @@ fn replay(transcript: Str) {
   }
 }
 
+const readme: Str = embed "../README.md"
+
+test "the README's example runs as shown" with scenarios {
+  example = readme.split_text("```\n").get(1) else panic("it has an example")
+  with_game(() => replay(example))
+}
+
 test "he refuses an offer below his price, and takes one that meets it" with scenarios {
   with_game(() => replay(golden("haggling.txt")))
 }

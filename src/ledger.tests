@@ -1,5 +1,6 @@
-// Plays whole seasons, and keeps the figs by the rules of NOTES.md, one fig at a time. It shares
-// none of the game's counting, and checks the lines about figs that the player reads.
+// Plays whole seasons, and keeps the figs by the rules of README.md and NOTES.md, one fig at a
+// time. It shares none of the game's counting, and checks the lines about figs that the player
+// reads.
 import json
 import random
 import ./driver { begin, opening, reply }

@@ -60,7 +60,7 @@ test "a bad option exits with 2" with scenarios {
   with_game(() => { expect run_command("--seed fig").exit_code == 2 })
 }
 
-test "the README's example" with scenarios {
+test "one exchange can knock his title down and rescue it" with scenarios {
   with_game(() => {
     expect run_command("--seed 4", input: "attack A with 6\n").stdout.contains("""
       Howler:  HOO-HOO-HOOO! The tree is ours! On Friday we made the first visit to

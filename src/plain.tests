@@ -1,5 +1,5 @@
-// The rules of NOTES.md, written slowly and plainly for the tests to compare with. Of the game's
-// code, it shares only which report attacks which, and which are titles.
+// The rules of README.md and NOTES.md, written slowly and plainly for the tests to compare with. Of
+// the game's code, it shares only which report attacks which, and which are titles.
 import ./debate { Verdict }
 import ./history { Deed, Event, Report, Troop, Witness }
 
