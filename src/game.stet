@@ -102,7 +102,7 @@ pub fn Game.play(edit self, action: Action) -> List<Happening> {
   claim if succeeds { heed_concessions(result, old @court, @court) }
   claim if succeeds { makes_move_asked_for(action, result, old self, self) }
   claim if succeeds { rules_on_what_stands(action, result, @court) }
-  claim if succeeds { pays_what_is_due(action, self) }
+  claim if succeeds { pays_what_is_due(action, self) } by { cases action }
   claim if succeeds and action == :rest { nears_ruling(old self, self) }
 
   // He gets his turn after each claim, rest and dawn, and lets it go only if he has no move.
