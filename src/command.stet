@@ -25,10 +25,9 @@ pub fn parse(line: Str, is_season: Bool = false) -> Command {
     "undo" => if is_one_word { :undo } else { fail Unclear.usage("undo") }
     "share" if is_season and not operands.is_empty() =>
       :act(parse_offer(operands) else fail Unclear.usage("share 5"))
-    _ if single_word(verb, is_season) is some(command) => if operands.is_empty() {
+    _ if single_word(verb, is_season) is some(command) => {
+      if not operands.is_empty() { fail Unclear.usage(verb) }
       command
-    } else {
-      fail Unclear.usage(verb)
     }
     else => :act(parse_shorthand(words) else fail Unclear.unknown)
   }

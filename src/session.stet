@@ -1,7 +1,7 @@
 // Answers each of the player's lines with the lines to print. Their words all come from wording/.
 import ./command { Command, Unclear }
 import ./debate { Refusal }
-import ./game { Game, Mistake }
+import ./game { Mistake }
 import ./season
 import ./sitting { Sitting, UndoRefusal }
 import ./wording/harvest
