@@ -138,6 +138,8 @@ fn Game.tell_report(edit self, number: Int, target: Letter?) -> List<Happening> 
 }
 
 fn Game.rest(edit self) -> List<Happening> {
+  claim if succeeds { rules_on_what_stands(:rest, result, @court) }
+
   @court.check_open()
   @howlers_turn() else @close()
 }
@@ -249,9 +251,7 @@ fn Game.howlers_turn(edit self) -> List<Happening>? {
 
 // The sloth rules, after any parting concession of the howler's.
 fn Game.close(edit self) -> List<Happening> {
-  claim if (old @court).ruling is none {
-    @court.ruling is some(ruling) and ruling == @court.verdict() and result.has(:ruled(ruling))
-  }
+  claim if (old @court).ruling is none { rules_on_what_stands(:rest, result, @court) }
 
   // If he has lost, and a title of his is knocked down, he concedes it.
   claim if rival.parting_concession(old @court) is some(letter) {
